@@ -1,0 +1,84 @@
+// What the hatchery records about an egg.
+
+// Eggs are weighed daily until this day, when they move to the hatcher.
+pub const final_day = 40
+pub const trays_per_incubator = 6
+
+pub type Day = Int where 0 <= it <= final_day
+
+// The share of its first weight that an egg has lost, in hundredths of a percent. Whole numbers
+// keep the test for "inside a box" exact, even on the box's edge.
+pub type Loss = Int where 0 <= it <= 10_000
+
+// The loss on each day, from day 0 to the latest weighing.
+pub type Curve = List<Loss> where 1 <= it.size <= final_day + 1
+
+pub table Outcome | label: Str {
+  hatched         | "Hatched"
+  died_late       | "Died late"
+  died_early      | "Died early"
+  infertile       | "Infertile"
+  incubating      | "Incubating"
+}
+
+// Each breeding pen holds one pair, so an egg's pen gives its parents.
+pub table Pen | number: Int | hen: Str | cock: Str {
+  first       | 1           | "Amara"  | "Bongo"
+  second      | 2           | "Bella"  | "Duke"
+  third       | 3           | "Cleo"   | "Kito"
+  fourth      | 4           | "Dot"    | "Major"
+  fifth       | 5           | "Elsa"   | "Rafi"
+  sixth       | 6           | "Fern"   | "Otto"
+  seventh     | 7           | "Gigi"   | "Tau"
+  eighth      | 8           | "Hazel"  | "Zulu"
+  ninth       | 9           | "Imara"  | "Pip"
+}
+
+pub fn Pen.parents(self) -> Text { "{@hen} & {@cock}" }
+
+pub table Incubator | letter: Str {
+  a                 | "A"
+  b                 | "B"
+  c                 | "C"
+}
+
+// Trays are numbered from the top of their incubator.
+pub type Shelf = Int where 1 <= it <= trays_per_incubator
+pub data Tray { incubator: Incubator, shelf: Shelf }
+
+pub fn Tray.label(self) -> Text { "{@incubator.letter}{@shelf}" }
+
+// How long an egg waited between being laid and being set.
+pub table Wait | label: Str {
+  fresh        | "0–3"
+  short        | "4–6"
+  medium       | "7–9"
+  long         | "10–12"
+  stale        | "13+"
+}
+
+pub table wait_for(days: Size) -> Wait {
+  0..=3   => :fresh
+  4..=6   => :short
+  7..=9   => :medium
+  10..=12 => :long
+  else    => :stale
+}
+
+pub data Egg {
+  key id: Int,
+  pen: Pen,
+  stored_days: Size,
+  week_set: Int,
+  tray: Tray,
+  grams_at_set: Size,
+  curve: Curve,
+  outcome: Outcome,
+}
+
+// The day of the latest weighing.
+pub fn Egg.age(self) -> Day { @curve.size - 1 }
+
+pub fn Egg.latest_loss(self) -> Loss { @curve[@age()] }
+
+pub fn Egg.wait(self) -> Wait { wait_for(@stored_days) }
