@@ -1,0 +1,73 @@
+// Which eggs the farmer has asked to see, by drawing boxes and by picking from the linked charts.
+import ./egg { Egg, Incubator, Pen, Tray, Wait }
+import ./timebox { Timebox }
+
+pub type Place = incubator(Incubator) | tray(Tray)
+
+pub fn Place.has(self, egg: Egg) -> Bool {
+  match self {
+    :incubator(incubator) => egg.tray.incubator == incubator
+    :tray(tray) => egg.tray == tray
+  }
+}
+
+// A pick that's none lets every egg through.
+pub data Picks { pen: Pen? = none, wait: Wait? = none, place: Place? = none }
+
+pub fn Picks.allow(self, egg: Egg) -> Bool {
+  if @pen is some(pen) and egg.pen != pen { return false }
+  if @wait is some(wait) and egg.wait() != wait { return false }
+  if @place is some(place) and not place.has(egg) { return false }
+
+  true
+}
+
+pub data Selection { boxes: List<Timebox> = [], picks: Picks = Picks {} }
+
+// The brief's rule, written without the code that it checks.
+spec fn stays_within_all(egg: Egg, boxes: [Timebox]) -> Bool {
+  every box in boxes {
+    every day in box.first_day..=box.last_day {
+      day < egg.curve.size and box.low <= egg.curve[day] <= box.high
+    }
+  }
+}
+
+pub fn inside(eggs: [Egg], boxes: [Timebox]) -> List<Egg> {
+  claim result == eggs.filter(egg => stays_within_all(egg, boxes))
+
+  eggs.filter(egg => boxes.all(box => box.holds(egg)))
+}
+
+spec fn matches_picks(egg: Egg, picks: Picks) -> Bool {
+  (picks.pen is none or picks.pen == egg.pen)
+    and (picks.wait is none or picks.wait == egg.wait())
+    and (picks.place is none
+      or picks.place == Place.tray(egg.tray)
+      or picks.place == Place.incubator(egg.tray.incubator))
+}
+
+pub fn picked(eggs: [Egg], picks: Picks) -> List<Egg> {
+  claim result == eggs.filter(egg => matches_picks(egg, picks))
+
+  eggs.filter(egg => picks.allow(egg))
+}
+
+// No pick brings back an egg that a box has left out.
+pub proof fn selected_eggs_are_in_every_box(eggs: [Egg], selection: Selection) {
+  spec selected = picked(inside(eggs, selection.boxes), selection.picks)
+  claim every egg in selected { stays_within_all(egg, selection.boxes) }
+}
+
+// The eggs that are left out only because they're too young: they've kept to every box so far, but
+// haven't reached the end of one.
+pub fn count_too_young(eggs: [Egg], boxes: [Timebox]) -> Size {
+  eggs.count(egg => {
+    boxes.any(box => egg.age() < box.last_day) and boxes.all(box => has_kept_to(egg, box))
+  })
+}
+
+fn has_kept_to(egg: Egg, box: Timebox) -> Bool {
+  if egg.age() < box.first_day { return true }
+  Timebox { ..box, last_day: min(box.last_day, egg.age()) }.holds(egg)
+}

@@ -1,0 +1,47 @@
+import ./samples { egg_with }
+
+const box = Timebox { first_day: 1, last_day: 3, low: 100, high: 300 }
+
+fn is_kept(curve: List<Int>, boxes: [Timebox]) -> Bool {
+  inside([egg_with(curve)], boxes).size == 1
+}
+
+test "a curve on a box's edges is inside it, and one a hair past them isn't" {
+  expect is_kept([0, 100, 200, 300, 900], [box])
+  expect not is_kept([0, 99, 200, 300], [box])
+  expect not is_kept([0, 100, 200, 301], [box])
+}
+
+test "a curve that leaves a box and comes back is left out" {
+  expect not is_kept([0, 150, 350, 250], [box])
+}
+
+test "an egg has to stay in every box, and with no boxes every egg is kept" {
+  gate = Timebox { first_day: 4, last_day: 4, low: 380, high: 420 }
+  expect is_kept([0, 100, 200, 300, 400], [box, gate])
+  expect not is_kept([0, 100, 200, 300, 500], [box, gate])
+  expect not is_kept([0, 50, 200, 300, 400], [box, gate])
+  expect is_kept([0], [])
+}
+
+test "an egg that hasn't reached the end of a box is left out, and counted as too young" {
+  expect not is_kept([0, 100, 200], [box])
+  curves: List<List<Int>> = [[0], [0, 100, 200], [0, 100, 400], [0, 100, 200, 300]]
+  expect count_too_young(curves.map(curve => egg_with(curve)), [box]) == 2
+}
+
+test "picks narrow the eggs together" {
+  plain = egg_with([0])
+  tray = Tray { incubator: :b, shelf: 2 }
+  eggs = [
+    Egg { ..plain, id: 1, pen: :third, tray },
+    Egg { ..plain, id: 2, pen: :third, stored_days: 13, tray: Tray { ..tray, shelf: 3 } },
+    Egg { ..plain, id: 3, stored_days: 12, tray: Tray { ..tray, incubator: :c } },
+  ]
+  expect picked(eggs, Picks {}).size == 3
+  expect picked(eggs, Picks { pen: :third }).map(egg => egg.id) == [1, 2]
+  expect picked(eggs, Picks { wait: :long }).map(egg => egg.id) == [3]
+  expect picked(eggs, Picks { place: :incubator(:b) }).map(egg => egg.id) == [1, 2]
+  expect picked(eggs, Picks { place: :tray(tray) }).map(egg => egg.id) == [1]
+  expect picked(eggs, Picks { pen: :third, wait: :stale }).map(egg => egg.id) == [2]
+}
