@@ -1,0 +1,59 @@
+// The corridor that successful eggs followed: on each day, the range that holds the middle nine
+// tenths of the eggs that hatched.
+import ./egg { Day, Egg, Loss, final_day }
+
+pub type Side = below | inside | above
+
+pub data Band { low: Loss, high: Loss } where low <= high
+
+pub fn Band.side_of(self, loss: Int) -> Side {
+  if loss < @low { :below } else if loss > @high { :above } else { :inside }
+}
+
+// The band leaves out at most a twentieth of the losses on each side, and no narrower one would.
+spec fn is_middle_of(band: Band, losses: [Loss]) -> Bool {
+  20 * losses.count(loss => loss < band.low) <= losses.size
+    and 20 * losses.count(loss => loss > band.high) <= losses.size
+    and 20 * losses.count(loss => loss <= band.low) > losses.size
+    and 20 * losses.count(loss => loss >= band.high) > losses.size
+}
+
+// The ends are left out so that one lucky chick can't widen the corridor.
+fn middle_band(losses: [Loss]) -> Band {
+  require losses.size > 0
+  claim is_middle_of(result, losses)
+
+  ordered = losses.sorted()
+  skipped = ordered.size / 20
+  Band { low: ordered[skipped], high: ordered[ordered.size - 1 - skipped] }
+}
+
+pub type Corridor { pub readonly bands: List<Band>, pub readonly chick_count: Size }
+  claim @bands.size == final_day + 1
+
+// There's no corridor until an egg with a whole curve has hatched.
+pub fn Corridor.find(eggs: [Egg]) -> Corridor? {
+  spec hatched = eggs.filter(egg => egg.outcome == :hatched and egg.curve.size > final_day)
+  claim (result is none) == hatched.is_empty()
+  claim if result is some(corridor) {
+    every day in 0..=final_day {
+      is_middle_of(corridor.bands[day], hatched.map(egg => egg.curve[day]))
+    }
+  }
+
+  chicks = eggs.filter(egg => egg.outcome == :hatched and egg.age() == final_day)
+  if chicks.is_empty() { return none }
+  var bands = List<Band>()
+  for day in 0..=final_day {
+    invariant bands.size == day
+    invariant every done in 0..day {
+      is_middle_of(bands[done], chicks.map(egg => egg.curve[done]))
+    }
+
+    bands.push(middle_band(chicks.map(chick => chick.curve[day])))
+  }
+
+  Corridor { bands, chick_count: chicks.size }
+}
+
+pub fn Corridor.on(self, day: Day) -> Band { @bands[day] }

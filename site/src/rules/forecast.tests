@@ -1,0 +1,47 @@
+import ./samples { egg_with, steady_egg }
+
+// This runs from 0.30% to 0.40% a day.
+fn wedge() -> Corridor {
+  Corridor.find([steady_egg(30), steady_egg(40)]) else panic("no chicks")
+}
+
+// An incubating egg on day 17, whose pace changed a week ago.
+fn changed_pace(before: Int, since: Int) -> Egg {
+  curve = List.filled_by(18, day => before * min(day, 10) + since * max(day - 10, 0))
+  egg_with(curve, outcome: :incubating)
+}
+
+fn verdict(egg: Egg) -> (Int, Side, Side)? {
+  warning = try warning_for(egg, wedge())
+  (warning.day, warning.side, warning.ending)
+}
+
+test "an egg that's inside today is warned about if its past week would take it out" {
+  // It's at 6.65% and gains 0.05 a day on an edge at 6.80%. It touches that on day 20.
+  expect verdict(changed_pace(35, 45)) == (21, :above, :above)
+  expect expected_loss(changed_pace(35, 45), 40) == 1700
+  expect verdict(changed_pace(35, 25)) == (21, :below, :below)
+}
+
+test "an egg that keeps to the corridor, even along its edge, isn't warned about" {
+  expect verdict(changed_pace(35, 35)) is none
+  expect verdict(changed_pace(40, 40)) is none
+}
+
+test "an egg that's outside today is warned about, even if it's coming back or crossing over" {
+  expect verdict(changed_pace(50, 30)) == (17, :above, :inside)
+  expect verdict(changed_pace(70, 5)) == (17, :above, :below)
+}
+
+test "finished eggs and eggs under a week old aren't warned about" {
+  expect verdict(steady_egg(60, outcome: :died_late)) is none
+  expect verdict(steady_egg(60, outcome: :incubating, age: 6)) is none
+  expect verdict(steady_egg(60, outcome: :incubating, age: 7)) == (7, :above, :above)
+}
+
+test "a replay judges finished eggs by what was known on the day" {
+  cracked_later = egg_with(List.filled_by(41, day => 35 * day + 30 * max(day - 21, 0)), id: 1)
+  eggs = [cracked_later, steady_egg(50, id: 2), steady_egg(50, outcome: :incubating, id: 3)]
+  (warned, passed) = replay(eggs, wedge(), 21)
+  expect warned.map(egg => egg.id) == [2] and passed.map(egg => egg.id) == [1]
+}
