@@ -1,0 +1,8 @@
+// The season that the page shows, and what follows from it whatever is selected.
+import ./rules/corridor { Corridor }
+import ./rules/season
+
+const seed = 1
+
+pub live eggs = season.make(seed)
+pub live corridor = Corridor.find(@eggs) else panic("the made-up season has chicks in it")

@@ -1,0 +1,47 @@
+// The parts that every chart of weight loss is made from.
+import ../hatchery
+import ../rules/egg { final_day }
+import ../rules/scale { across, top_loss, up }
+
+// Draws the axes. Its children are laid over each other, in the space between those.
+pub view Axes(children: view(), ...div) {
+  <div class="axes" ...>
+    <div class="field">
+      for loss in 0..=top_loss by 400 {
+        <div class="level" style.bottom="{up(loss)}%" aria-hidden="true">
+          <span>"{loss / 100}%"</span>
+        </div>
+      }
+      for day in 0..=final_day by 5 {
+        <span class="day" style.left="{across(day)}%" aria-hidden="true">
+          if day == 0 { "Day 0" } else { "{day}" }
+        </span>
+      }
+      children()
+    </div>
+  </div>
+}
+
+// A drawing whose x is a day and whose y is a loss.
+pub view Layer(children: view()) {
+  <svg
+    class="layer"
+    viewBox="0 -{top_loss} {final_day} {top_loss}"
+    preserveAspectRatio="none"
+    aria-hidden="true"
+  >
+    <g transform="scale(1 -1)">children()</g>
+  </svg>
+}
+
+pub view CorridorFill() {
+  <polygon class="corridor-fill" points={scale.outline(hatchery.corridor.bands)}/>
+}
+
+// The edges go on top of the curves, which would otherwise hide the corridor.
+pub view CorridorEdges() {
+  live bands = hatchery.corridor.bands
+
+  <polyline class="corridor-edge" points={scale.points(@bands.map(band => band.low))}/>
+  <polyline class="corridor-edge" points={scale.points(@bands.map(band => band.high))}/>
+}
