@@ -1,0 +1,85 @@
+// How a drag or a key reshapes a box. Boxes snap to whole days and to tenths of a percent, so that
+// the numbers on a box's label are exactly the ones that select eggs.
+import ./egg { Day, Loss, final_day }
+import ./scale { top_loss }
+import ./timebox { Timebox }
+
+pub const loss_step = 10
+
+// A place on the chart, or beyond its edges.
+pub data Point { day: F64, loss: F64 }
+
+// `x` and `y` are pixels from the top left of a chart that's `width` by `height`.
+pub fn Point.at(x: F64, y: F64, width: F64, height: F64) -> Point {
+  Point { day: x / width * F64(final_day), loss: (1.0 - y / height) * F64(top_loss) }
+}
+
+fn nearest_day(day: F64) -> Int { day.round().to_int_clamped(-final_day, final_day) }
+
+fn nearest_step(loss: F64) -> Int {
+  steps = top_loss / loss_step
+  loss_step * (loss / F64(loss_step)).round().to_int_clamped(-steps, steps)
+}
+
+// The box between two corners, which may come in any order and are kept on the chart.
+pub fn between(day: Int, other_day: Int, loss: Int, other_loss: Int) -> Timebox {
+  claim result.high <= top_loss
+
+  Timebox {
+    first_day: min(day, other_day).clamp(0, final_day),
+    last_day: max(day, other_day).clamp(0, final_day),
+    low: min(loss, other_loss).clamp(0, top_loss),
+    high: max(loss, other_loss).clamp(0, top_loss),
+  }
+}
+
+// A box that's pushed against the chart's edge stops there, and keeps its size.
+pub fn moved(box: Timebox, days: Int, loss: Int) -> Timebox {
+  claim result.last_day - result.first_day == box.last_day - box.first_day
+  claim result.high - result.low == box.high - box.low
+  claim result.high <= max(box.high, top_loss)
+
+  across = days.clamp(-box.first_day, final_day - box.last_day)
+  up = loss.clamp(-box.low, max(top_loss - box.high, 0))
+  Timebox {
+    first_day: box.first_day + across,
+    last_day: box.last_day + across,
+    low: box.low + up,
+    high: box.high + up,
+  }
+}
+
+// Moves the right and top edges, which stop when they meet the other two.
+pub fn stretched(box: Timebox, days: Int, loss: Int) -> Timebox {
+  last_day = max(box.last_day + days, box.first_day)
+  between(box.first_day, last_day, box.low, max(box.high + loss, box.low))
+}
+
+// The parts of a box's outline that can be dragged, and the edges that each one moves.
+pub table Handle | moves_first: Bool | moves_last: Bool | moves_low: Bool | moves_high: Bool {
+  left           | true              | false            | false           | false
+  right          | false             | true             | false           | false
+  bottom         | false             | false            | true            | false
+  top            | false             | false            | false           | true
+  bottom_left    | true              | false            | true            | false
+  bottom_right   | false             | true             | true            | false
+  top_left       | true              | false            | false           | true
+  top_right      | false             | true             | false           | true
+}
+
+pub type Grip = new_box | whole(Timebox) | handle(Timebox, Handle)
+
+// The box that a drag has made so far. An edge that's dragged past its opposite swaps with it.
+pub fn dragged(grip: Grip, from: Point, to: Point) -> Timebox {
+  (day, loss) = (nearest_day(to.day), nearest_step(to.loss))
+  match grip {
+    :new_box => between(nearest_day(from.day), day, nearest_step(from.loss), loss)
+    :whole(box) => moved(box, nearest_day(to.day - from.day), nearest_step(to.loss - from.loss))
+    :handle(box, handle) => between(
+      if handle.moves_first { day } else { box.first_day },
+      if handle.moves_last { day } else { box.last_day },
+      if handle.moves_low { loss } else { box.low },
+      if handle.moves_high { loss } else { box.high },
+    )
+  }
+}
