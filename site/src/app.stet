@@ -1,8 +1,28 @@
 // A dashboard for an ostrich hatchery.
+import widgets/shortcuts { Command }
+import ./board
+import ./views/brush
 import ./views/curves { CurvesPanel }
 
+type Shortcut = cancel | undo | redo
+
+const commands = [
+  Command { id: Shortcut.cancel, label: "Cancel the drag", keys: "escape" },
+  Command { id: Shortcut.undo, label: "Undo", keys: "mod+z" },
+  Command { id: Shortcut.redo, label: "Redo", keys: "mod+shift+z" },
+]
+
+// Each shortcut ends a drag, whose box might not be there afterward.
+fn run(shortcut: Shortcut) {
+  brush.cancel()
+  if shortcut == :undo { board.undo_change() }
+  if shortcut == :redo { board.redo_change() }
+}
+
 view Page() {
-  <main>
+  var listener = shortcuts.Listener()
+
+  <main on.keydown={if @listener.press(event, commands) is some(shortcut) { run(shortcut) }}>
     <header class="masthead">
       <img src="/egg.svg" alt="" width="40" height="40"/>
       <h1>"Eggs That Stay on Course"</h1>

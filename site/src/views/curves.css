@@ -1,3 +1,12 @@
-.chart { flex: 1; min-height: 360px }
+.tools { display: flex; flex-wrap: wrap; gap: 2px }
 
-.curve { stroke: var(--tone); stroke-width: 1; stroke-opacity: 0.35 }
+.chart { height: clamp(300px, 43vh, 560px) }
+
+.faint {
+  fill: none;
+  stroke: var(--ink);
+  stroke-opacity: 0.09;
+  vector-effect: non-scaling-stroke;
+}
+
+.curve { stroke: var(--tone); stroke-width: 1 }

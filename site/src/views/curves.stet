@@ -1,20 +1,54 @@
 // The main chart, with a curve for each egg.
+import icons { Icon }
+import ../board
 import ../hatchery
 import ../rules/egg { Egg }
 import ../rules/scale
+import ./brush { Brush }
 import ./plot { Axes, CorridorEdges, CorridorFill, Layer }
 
 pub view CurvesPanel() {
   <section class="panel curves" aria-label="Weight lost">
-    <header><h2>"Weight lost since setting"</h2></header>
+    <header>
+      <h2>"Weight lost since setting"</h2>
+      <Tools/>
+    </header>
     <Axes class="chart">
-      <Layer><CorridorFill/></Layer>
-      <Layer>
-        for egg in hatchery.eggs { <Curve egg={egg}/> }
-      </Layer>
+      <Layer><CorridorFill/><AllCurves/></Layer>
+      <Layer><SelectedCurves/></Layer>
       <Layer><CorridorEdges/></Layer>
+      <Brush/>
     </Axes>
   </section>
+}
+
+view Tools() {
+  <div class="tools">
+    <button class="ghost small" disabled={not board.can_undo} on.click={board.undo_change()}>
+      <Icon name={icons.undo_2}/>"Undo"
+    </button>
+    <button class="ghost small" disabled={not board.can_redo} on.click={board.redo_change()}>
+      <Icon name={icons.redo_2}/>"Redo"
+    </button>
+    <button class="ghost small" disabled={board.is_everything} on.click={board.clear()}>
+      <Icon name={icons.eraser}/>"Clear"
+    </button>
+  </div>
+}
+
+// The whole season stays faintly in sight behind the selection.
+view AllCurves() {
+  <path class="faint" d={hatchery.eggs.map(egg => "M{scale.points(egg.curve)}").join("")}/>
+}
+
+view SelectedCurves() {
+  // The fewer curves there are, the more boldly each is drawn.
+  live opacity = (7.0 / F64(board.selected.size + 1).sqrt()).clamp(0.25, 0.9)
+
+  // The newest eggs go underneath, or their short curves would hide the start of all the others.
+  <g stroke-opacity={@opacity.to_fixed(1)}>
+    for egg in board.selected.reversed() { <Curve egg={egg}/> }
+  </g>
 }
 
 view Curve(egg: Egg) {

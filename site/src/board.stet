@@ -1,0 +1,67 @@
+// What the farmer has selected, and the eggs that this leaves.
+import extra/undo
+import ./hatchery
+import ./rules/selection { Selection }
+import ./rules/timebox { Timebox }
+
+// A box that's being dragged. Its index is past the last box's if it's a new one.
+data Draft { index: Size, box: Timebox }
+
+var chosen = Selection {}
+var history = undo.History<Selection>.new()
+
+// The page follows a draft as it moves, but nothing is chosen until it's dropped.
+var draft: Draft? = none
+
+pub live boxes = if @draft is some(draft) {
+  with_draft(@chosen.boxes, draft)
+} else {
+  @chosen.boxes
+}
+
+pub live picks = @chosen.picks
+pub live boxed = selection.inside(hatchery.eggs, @boxes)
+pub live selected = selection.picked(@boxed, @picks)
+
+pub live is_everything = @boxes.is_empty() and @picks == selection.Picks {}
+pub live can_undo = @history.can_undo()
+pub live can_redo = @history.can_redo()
+
+fn with_draft(take others: List<Timebox>, held: Draft) -> List<Timebox> {
+  if held.index < others.size { others[held.index] = held.box } else { others.push(held.box) }
+  others
+}
+
+// Every change is one step for Undo.
+pub fn choose(next: Selection) {
+  @draft = none
+  if next != @chosen { @history.record(replace(edit @chosen, next)) }
+}
+
+pub fn show_draft(index: Size, box: Timebox) { @draft = Draft { index, box } }
+
+pub fn drop_draft() { @draft = none }
+
+pub fn keep_draft() { choose(Selection { ..@chosen, boxes: @boxes }) }
+
+pub fn set_box(index: Size, box: Timebox) {
+  choose(Selection { ..@chosen, boxes: with_draft(@chosen.boxes, Draft { index, box }) })
+}
+
+pub fn remove_box(index: Size) {
+  var next = copy @chosen
+  if index < next.boxes.size { _ = next.boxes.remove(index) }
+  choose(next)
+}
+
+pub fn clear() { choose(Selection {}) }
+
+pub fn undo_change() {
+  @draft = none
+  @history.undo(edit @chosen)
+}
+
+pub fn redo_change() {
+  @draft = none
+  @history.redo(edit @chosen)
+}

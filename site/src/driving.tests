@@ -1,0 +1,44 @@
+// Steps and plain answers that the page tests share. The answers use none of the page's rules.
+import test_tabs { BrowserTab, css }
+import ./rules/egg { Egg }
+import ./rules/season
+
+pub fn all_eggs() -> List<Egg> { season.make(1) }
+
+pub fn stays(egg: Egg, first_day: Int, last_day: Int, low: Int, high: Int) -> Bool {
+  egg.curve.size > last_day and egg.curve[first_day..last_day + 1].all(loss => low <= loss <= high)
+}
+
+// The pixels of a day and a percentage, from the chart's top left corner.
+pub fn pixels(tab: BrowserTab, day: F64, percent: F64) -> (F64, F64) {
+  chart = tab.bounding_box(css("#brush"))
+  (chart.width * day / 40.0, chart.height * (1.0 - percent / 24.0))
+}
+
+pub fn point(tab: BrowserTab, day: F64, percent: F64) {
+  (x, y) = pixels(tab, day, percent)
+  tab.point_at(css("#brush"), x, y)
+}
+
+pub fn start_drag(tab: BrowserTab, from: (F64, F64), to: (F64, F64)) {
+  point(tab, from.0, from.1)
+  tab.pointer_down()
+  point(tab, to.0, to.1)
+}
+
+pub fn drag(tab: BrowserTab, from: (F64, F64), to: (F64, F64)) {
+  start_drag(tab, from, to)
+  tab.pointer_up()
+}
+
+pub fn boxes(tab: BrowserTab) -> List<Text> {
+  List.filled_by(tab.count(css(".frame")), i => {
+    tab.attribute(css(".frame:nth-of-type({i + 1})"), "aria-label") else panic("it has no label")
+  })
+}
+
+// Whether the curves in color are those of these eggs, and no others.
+pub fn shows_just(tab: BrowserTab, eggs: [Egg]) -> Bool {
+  wanted = eggs.map(egg => ".curve[data-egg='{egg.id}']").join(",")
+  tab.count(css(".curve")) == eggs.size and (eggs.is_empty() or tab.count(css(wanted)) == eggs.size)
+}

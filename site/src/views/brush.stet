@@ -1,0 +1,109 @@
+// The surface on top of the curves, where boxes are drawn, moved and resized.
+import ../board
+import ../rules/gesture { Grip, Handle, Point }
+import ../rules/scale { across, up }
+import ../rules/timebox { Timebox }
+import ../rules/words
+
+// A press that moves fewer pixels than this is a click, and changes no box.
+const drag_threshold = 4.0
+
+data Press { pointer: Int, index: Size, grip: Grip, x: F64, y: F64, from: Point, is_drag: Bool }
+
+var press: Press? = none
+
+// A box or a handle hears a press just before the surface does, and leaves word here.
+var touched: (Size, Grip)? = none
+
+fn point_of(event: PointerEvent) -> Point { Point.at(event.x, event.y, event.width, event.height) }
+
+fn touch(index: Size, grip: Grip) {
+  if @touched is none { @touched = (index, grip) }
+}
+
+fn begin(event: PointerEvent) {
+  (index, grip) = @touched.take() else (board.boxes.size, Grip.new_box)
+
+  // A second finger is ignored while the first is down.
+  if event.button != 0 or (@press is some(press) and press.pointer != event.id) { return }
+  from = point_of(event)
+  @press = Press { pointer: event.id, index, grip, x: event.x, y: event.y, from, is_drag: false }
+}
+
+fn follow(event: PointerEvent) {
+  held = @press else return
+  if held.pointer != event.id { return }
+  distance = max((event.x - held.x).abs(), (event.y - held.y).abs())
+  if not held.is_drag and distance < drag_threshold { return }
+  @press = Press { ..held, is_drag: true }
+  board.show_draft(held.index, gesture.dragged(held.grip, held.from, point_of(event)))
+}
+
+fn finish(event: PointerEvent) {
+  if @press?.pointer != event.id { return }
+  @press = none
+  board.keep_draft()
+}
+
+// Puts things back as they were before the press.
+pub fn cancel() {
+  @press = none
+  board.drop_draft()
+}
+
+// Arrows move a box, and with Shift they resize it.
+fn press_key(index: Size, box: Timebox, event: KeyEvent) {
+  if @press is not none or event.alt or event.ctrl or event.meta { return }
+  (days, loss) = match event.key {
+    "ArrowLeft" => (-1, 0)
+    "ArrowRight" => (1, 0)
+    "ArrowDown" => (0, -gesture.loss_step)
+    "ArrowUp" => (0, gesture.loss_step)
+    "Delete" | "Backspace" => return board.remove_box(index)
+    else => return
+  }
+
+  event.prevent_default()
+  board.set_box(
+    index,
+    if event.shift { gesture.stretched(box, days, loss) } else { gesture.moved(box, days, loss) },
+  )
+}
+
+pub view Brush() {
+  <div
+    id="brush"
+    class="brush"
+    role="group"
+    aria-label="Boxes over the curves"
+    tabindex="-1"
+    on.pointerdown={begin(event)}
+    on.pointermove={follow(event)}
+    on.pointerup={finish(event)}
+    on.pointercancel={if @press?.pointer == event.id { cancel() }}
+  >
+    for index, box in board.boxes key index { <Frame index={index} box={box}/> }
+  </div>
+}
+
+view Frame(index: Size, box: Timebox) {
+  <div
+    class="frame"
+    class.on-right={box.first_day > 24}
+    role="group"
+    aria-label="Box {index + 1}: {words.box(box)}"
+    aria-description="Arrow keys move it, Shift and the arrows resize it, and Delete removes it."
+    tabindex="0"
+    style.left="{across(box.first_day)}%"
+    style.width="{across(box.last_day - box.first_day)}%"
+    style.bottom="{up(box.low)}%"
+    style.height="{up(box.high - box.low)}%"
+    on.pointerdown={touch(index, :whole(box))}
+    on.keydown={press_key(index, box, event)}
+  >
+    <span class="tag"><b>"{index + 1}"</b> <span>{words.box(box)}</span></span>
+    for handle in Handle.all {
+      <span class="handle {handle.name}" on.pointerdown={touch(index, :handle(box, handle))}></span>
+    }
+  </div>
+}

@@ -1,0 +1,100 @@
+import test_tabs { css, open_blank_tab, open_tab }
+import ../driving { all_eggs, boxes, drag, pixels, point, shows_just, start_drag, stays }
+
+with test_tabs
+
+test "each box that's drawn keeps only the eggs that stay in it" {
+  tab = open_tab("/")
+  drag(tab, (10.0, 6.0), (14.0, 3.0))
+  expect boxes(tab) == ["Box 1: Days 10–14, 3.0–6.0%"]
+  first = all_eggs().filter(egg => stays(egg, 10, 14, 300, 600))
+  expect shows_just(tab, first)
+
+  drag(tab, (34.0, 14.0), (38.0, 22.0))
+  both = first.filter(egg => stays(egg, 34, 38, 1400, 2200))
+  expect 0 < both.size < first.size and shows_just(tab, both)
+}
+
+test "a box is drawn where the pointer went, and can be moved and resized" {
+  tab = open_tab("/")
+  drag(tab, (20.0, 6.0), (30.0, 12.0))
+  (chart, frame) = (tab.bounding_box(css("#brush")), tab.bounding_box(css(".frame")))
+  expect (frame.x - chart.x - chart.width / 2.0).abs() < 1.0
+  expect (frame.y - chart.y - chart.height / 2.0).abs() < 1.0
+  expect (frame.width - chart.width / 4.0).abs() < 1.0
+  expect (frame.height - chart.height / 4.0).abs() < 1.0
+
+  drag(tab, (25.0, 9.0), (27.0, 10.0))
+  expect boxes(tab) == ["Box 1: Days 22–32, 7.0–13.0%"]
+  drag(tab, (32.0, 13.0), (26.0, 15.0))
+  expect boxes(tab) == ["Box 1: Days 22–26, 7.0–15.0%"]
+  expect shows_just(tab, all_eggs().filter(egg => stays(egg, 22, 26, 700, 1500)))
+}
+
+test "the curves follow a drag, and Escape puts them back" {
+  tab = open_tab("/")
+  start_drag(tab, (30.0, 8.0), (32.0, 10.0))
+  expect shows_just(tab, all_eggs().filter(egg => stays(egg, 30, 32, 800, 1000)))
+  tab.press("escape")
+  point(tab, 35.0, 12.0)
+  tab.pointer_up()
+  expect boxes(tab) == [] and tab.count(css(".curve")) == 1080 and tab.is_disabled("Undo")
+}
+
+test "a click draws no box" {
+  tab = open_tab("/")
+  drag(tab, (5.0, 20.0), (5.05, 20.05))
+  expect boxes(tab) == [] and tab.is_disabled("Undo")
+}
+
+test "a drag is one step to undo, and so is Clear" {
+  tab = open_tab("/")
+  drag(tab, (20.0, 6.0), (30.0, 12.0))
+  drag(tab, (25.0, 9.0), (27.0, 10.0))
+  tab.click("Clear")
+  expect boxes(tab) == []
+  tab.click("Undo")
+  tab.press("ctrl+z")
+  expect boxes(tab) == ["Box 1: Days 20–30, 6.0–12.0%"]
+  tab.click("Redo")
+  expect boxes(tab) == ["Box 1: Days 22–32, 7.0–13.0%"]
+}
+
+test "Undo in the middle of a drag doesn't let the drag bring its box back" {
+  tab = open_tab("/")
+  drag(tab, (20.0, 6.0), (30.0, 12.0))
+  start_drag(tab, (25.0, 9.0), (27.0, 10.0))
+  tab.press("ctrl+z")
+  point(tab, 28.0, 11.0)
+  tab.pointer_up()
+  expect boxes(tab) == []
+}
+
+test "the keys move, resize and remove a box" {
+  tab = open_tab("/")
+  drag(tab, (20.0, 6.0), (30.0, 12.0))
+  for key in ["right", "up", "shift+left", "shift+up"] { tab.press_in(css(".frame"), key) }
+  expect boxes(tab) == ["Box 1: Days 21–30, 6.1–12.2%"]
+  tab.press("delete")
+  expect boxes(tab) == []
+}
+
+test "a finger draws a box, a second finger is ignored, and a canceled touch leaves nothing" {
+  tab = open_blank_tab()
+  tab.add_touch_screen()
+  tab.visit("/")
+  (from, to, aside) = (pixels(tab, 20.0, 6.0), pixels(tab, 30.0, 12.0), pixels(tab, 5.0, 20.0))
+  tab.finger_down(css("#brush"), from.0, from.1)
+  tab.finger_move(css("#brush"), to.0, to.1)
+  tab.finger_down(css("#brush"), aside.0, aside.1, finger: 2)
+  tab.finger_move(css("#brush"), aside.0 + 50.0, aside.1, finger: 2)
+  tab.finger_up(finger: 2)
+  tab.finger_up()
+  expect boxes(tab) == ["Box 1: Days 20–30, 6.0–12.0%"]
+
+  tab.finger_down(css("#brush"), aside.0, aside.1)
+  tab.finger_move(css("#brush"), from.0, from.1)
+  expect boxes(tab).size == 2
+  tab.cancel_touch()
+  expect boxes(tab) == ["Box 1: Days 20–30, 6.0–12.0%"]
+}
