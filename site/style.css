@@ -53,3 +53,19 @@ h1, h2, h3, p { margin: 0 }
 h2 { font: 700 1.15rem / 1.3 var(--font-heading) }
 
 .note { color: var(--muted-foreground); font-size: 12px; line-height: 1.4 }
+
+b { font-variant-numeric: tabular-nums lining-nums }
+
+/* A small egg in an outcome's color. */
+.swatch {
+  display: inline-block;
+  width: 11px;
+  height: 14px;
+  border-radius: 50% / 60% 60% 42% 42%;
+  background: var(--tone);
+}
+
+/* A part of a chart that can be pressed. */
+.pick { border-radius: 7px; text-align: start; cursor: pointer }
+.pick:hover { background: color-mix(in srgb, var(--ink) 6%, transparent) }
+.pick[aria-pressed="true"] { box-shadow: inset 0 0 0 1.5px var(--ink) }

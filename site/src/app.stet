@@ -3,6 +3,7 @@ import widgets/shortcuts { Command }
 import ./board
 import ./views/brush
 import ./views/curves { CurvesPanel }
+import ./views/outcomes { OutcomesPanel }
 
 type Shortcut = cancel | undo | redo
 
@@ -31,6 +32,9 @@ view Page() {
         "the chick. This season is made up."
       </p>
     </header>
-    <CurvesPanel/>
+    <div class="top">
+      <CurvesPanel/>
+      <OutcomesPanel/>
+    </div>
   </main>
 }

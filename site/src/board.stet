@@ -1,6 +1,7 @@
 // What the farmer has selected, and the eggs that this leaves.
 import extra/undo
 import ./hatchery
+import ./rules/egg { Outcome }
 import ./rules/selection { Selection }
 import ./rules/timebox { Timebox }
 
@@ -13,6 +14,10 @@ var history = undo.History<Selection>.new()
 // The page follows a draft as it moves, but nothing is chosen until it's dropped.
 var draft: Draft? = none
 
+// If there's one, only this outcome's curves are in color. It changes no figure, since choosing
+// eggs by how they ended would make every hatch rate 0% or 100%.
+pub var spotlight: Outcome? = none
+
 pub live boxes = if @draft is some(draft) {
   with_draft(@chosen.boxes, draft)
 } else {
@@ -22,8 +27,9 @@ pub live boxes = if @draft is some(draft) {
 pub live picks = @chosen.picks
 pub live boxed = selection.inside(hatchery.eggs, @boxes)
 pub live selected = selection.picked(@boxed, @picks)
+pub live lit = @selected.filter(egg => @spotlight is none or @spotlight == egg.outcome)
 
-pub live is_everything = @boxes.is_empty() and @picks == selection.Picks {}
+pub live can_clear = @chosen != Selection {} or @spotlight is not none
 pub live can_undo = @history.can_undo()
 pub live can_redo = @history.can_redo()
 
@@ -54,7 +60,14 @@ pub fn remove_box(index: Size) {
   choose(next)
 }
 
-pub fn clear() { choose(Selection {}) }
+pub fn toggle_spotlight(outcome: Outcome) {
+  @spotlight = if @spotlight == outcome { none } else { outcome }
+}
+
+pub fn clear() {
+  @spotlight = none
+  choose(Selection {})
+}
 
 pub fn undo_change() {
   @draft = none

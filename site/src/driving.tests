@@ -42,3 +42,23 @@ pub fn shows_just(tab: BrowserTab, eggs: [Egg]) -> Bool {
   wanted = eggs.map(egg => ".curve[data-egg='{egg.id}']").join(",")
   tab.count(css(".curve")) == eggs.size and (eggs.is_empty() or tab.count(css(wanted)) == eggs.size)
 }
+
+// The numbers that hatched, died late, died early, were infertile and are incubating.
+pub fn counts(eggs: [Egg]) -> List<Int> {
+  names = ["hatched", "died_late", "died_early", "infertile", "incubating"]
+  names.map(name => eggs.count(egg => egg.outcome.name == name))
+}
+
+pub fn share(part: Int, whole: Int) -> Text {
+  if whole == 0 { "–" } else { "{(100.0 * F64(part) / F64(whole)).round().to_fixed(0)}%" }
+}
+
+pub fn hatch_rate(eggs: [Egg]) -> Text {
+  each_outcome = counts(eggs)
+  share(each_outcome[0], each_outcome[..3].sum())
+}
+
+pub fn fertility(eggs: [Egg]) -> Text {
+  each_outcome = counts(eggs)
+  share(each_outcome[..3].sum(), each_outcome[..4].sum())
+}

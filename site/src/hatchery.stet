@@ -1,8 +1,10 @@
 // The season that the page shows, and what follows from it whatever is selected.
 import ./rules/corridor { Corridor }
 import ./rules/season
+import ./rules/tally { Tally }
 
 const seed = 1
 
 pub live eggs = season.make(seed)
 pub live corridor = Corridor.find(@eggs) else panic("the made-up season has chicks in it")
+pub live tally = Tally.of(@eggs)

@@ -10,6 +10,11 @@ pub fn across(day: Int) -> F64 { 100.0 * F64(day) / F64(final_day) }
 
 pub fn up(loss: Int) -> F64 { 100.0 * F64(loss) / F64(top_loss) }
 
+// The length of a bar for `count`, where `longest` would fill its track.
+pub fn length(count: Int, longest: Int) -> F64 {
+  if longest == 0 { 0.0 } else { (100.0 * F64(count) / F64(longest)).round_to(1) }
+}
+
 // The points of an SVG polyline, in days and losses.
 pub fn points(losses: [Int], first_day: Int = 0) -> Text {
   List.filled_by(losses.size, i => "{first_day + i},{losses[i]}").join(" ")
@@ -21,5 +26,6 @@ pub fn outline(bands: [Band]) -> Text {
   points(bands.map(band => band.low)) + " " + high_edge.reversed().join(" ")
 }
 
+expect length(1, 3) == 33.3 and length(0, 0) == 0.0
 expect points([700, 735], first_day: 20) == "20,700 21,735"
 expect outline([Band { low: 0, high: 0 }, Band { low: 30, high: 40 }]) == "0,0 1,30 1,40 0,0"

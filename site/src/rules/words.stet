@@ -1,4 +1,6 @@
 // How the page writes its numbers.
+import ./egg { Outcome }
+import ./tally { Rate, Tally }
 import ./timebox { Timebox }
 
 // A loss to the nearest tenth of a percent, without the percent sign.
@@ -10,6 +12,17 @@ pub fn tenths(loss: Int) -> Text {
 pub fn percent(loss: Int) -> Text { "{tenths(loss)}%" }
 
 pub fn eggs(count: Int) -> Text { count.with_noun("egg", "eggs") }
+
+pub fn rate(known: Rate?) -> Text {
+  if known is some(share) { "{share.percent()}%" } else { "–" }
+}
+
+pub fn outcomes(tally: Tally) -> Text {
+  if tally.set == 0 { return "No eggs" }
+  present = Outcome.all.filter(outcome => tally.count(outcome) > 0)
+  counts = present.map(outcome => "{tally.count(outcome)} {outcome.label.lower_ascii()}")
+  "{eggs(tally.set)} set: {counts.join(", ")}"
+}
 
 pub fn box(timebox: Timebox) -> Text {
   losses = "{tenths(timebox.low)}–{percent(timebox.high)}"

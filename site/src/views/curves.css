@@ -5,7 +5,8 @@
 .faint {
   fill: none;
   stroke: var(--ink);
-  stroke-opacity: 0.09;
+  stroke-opacity: 0.4;
+  opacity: 0.14;
   vector-effect: non-scaling-stroke;
 }
 

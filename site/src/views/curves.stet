@@ -30,7 +30,7 @@ view Tools() {
     <button class="ghost small" disabled={not board.can_redo} on.click={board.redo_change()}>
       <Icon name={icons.redo_2}/>"Redo"
     </button>
-    <button class="ghost small" disabled={board.is_everything} on.click={board.clear()}>
+    <button class="ghost small" disabled={not board.can_clear} on.click={board.clear()}>
       <Icon name={icons.eraser}/>"Clear"
     </button>
   </div>
@@ -43,11 +43,11 @@ view AllCurves() {
 
 view SelectedCurves() {
   // The fewer curves there are, the more boldly each is drawn.
-  live opacity = (7.0 / F64(board.selected.size + 1).sqrt()).clamp(0.25, 0.9)
+  live opacity = (7.0 / F64(board.lit.size + 1).sqrt()).clamp(0.25, 0.9)
 
   // The newest eggs go underneath, or their short curves would hide the start of all the others.
   <g stroke-opacity={@opacity.to_fixed(1)}>
-    for egg in board.selected.reversed() { <Curve egg={egg}/> }
+    for egg in board.lit.reversed() { <Curve egg={egg}/> }
   </g>
 }
 

@@ -1,0 +1,48 @@
+import test_tabs { BrowserTab, css, open_tab }
+import ../driving { all_eggs, counts, drag, fertility, hatch_rate, shows_just, stays }
+import ../rules/egg { Egg }
+
+with test_tabs
+
+fn expect_figures_of(tab: BrowserTab, eggs: [Egg]) {
+  expected = counts(eggs)
+  expect tab.texts(css("#selected-count")) == ["{eggs.size.with_commas()} of 1,080 eggs selected"]
+  expect tab.texts(css(".outcome b")) == expected.map(count => "{count}")
+  expect tab.texts(css(".total b")) == [expected.sum().with_commas()]
+  expect tab.texts(css(".headline b")) == [hatch_rate(eggs), fertility(eggs)]
+  expect tab.texts(css(".headline small:last-child"))
+    == ["Whole season {hatch_rate(all_eggs())}", "Whole season {fertility(all_eggs())}"]
+}
+
+test "the outcomes are the whole season's, and then those of the eggs in a box" {
+  tab = open_tab("/")
+  expect_figures_of(tab, all_eggs())
+
+  drag(tab, (20.0, 9.0), (22.0, 14.0))
+  dry = all_eggs().filter(egg => stays(egg, 20, 22, 900, 1400))
+  expect_figures_of(tab, dry)
+  expect tab.is_visible("{counts(dry)[0]} of {counts(dry)[..3].sum()} fertile")
+
+  // The eggs on days 3, 10 and 17 haven't reached the box.
+  expect tab.has_text(css(".remark"), "Left out: 108 eggs still incubating")
+}
+
+test "a box that no curve stays in gives no rates, and says what to try" {
+  tab = open_tab("/")
+  drag(tab, (5.0, 6.0), (35.0, 8.0))
+  expect_figures_of(tab, [])
+  expect tab.has_text(css(".remark"), "try a taller or narrower box")
+}
+
+test "pressing an outcome colors just its curves, and changes no figure" {
+  tab = open_tab("/")
+  tab.click(css(".outcome.died_late"))
+  expect shows_just(tab, all_eggs().filter(egg => egg.outcome == :died_late))
+  expect_figures_of(tab, all_eggs())
+  tab.click(css(".outcome.died_late"))
+  expect tab.count(css(".curve")) == 1080
+
+  tab.click(css(".outcome.infertile"))
+  tab.click("Clear")
+  expect tab.count(css(".curve")) == 1080
+}
