@@ -69,3 +69,6 @@ b { font-variant-numeric: tabular-nums lining-nums }
 .pick { border-radius: 7px; text-align: start; cursor: pointer }
 .pick:hover { background: color-mix(in srgb, var(--ink) 6%, transparent) }
 .pick[aria-pressed="true"] { box-shadow: inset 0 0 0 1.5px var(--ink) }
+
+/* Once a row is picked, the others are there only for comparison. */
+.choices:has([aria-pressed="true"]) .pick[aria-pressed="false"] { opacity: 0.5 }

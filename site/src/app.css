@@ -5,8 +5,9 @@ main { display: grid; gap: 12px; max-width: 1560px; margin: auto; padding: 12px 
 .masthead p { flex: 1 1 22rem; color: var(--muted-foreground) }
 
 .top { display: grid; grid-template-columns: minmax(0, 1fr) 330px; gap: 12px }
+.linked { display: grid; grid-template-columns: 10fr 6fr 14fr; gap: 12px }
 
 @media (max-width: 900px) {
   main { padding-inline: 10px }
-  .top { grid-template-columns: minmax(0, 1fr) }
+  .top, .linked { grid-template-columns: minmax(0, 1fr) }
 }

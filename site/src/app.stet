@@ -1,9 +1,13 @@
 // A dashboard for an ostrich hatchery.
 import widgets/shortcuts { Command }
+import widgets/tooltips
 import ./board
 import ./views/brush
 import ./views/curves { CurvesPanel }
+import ./views/marks { FigureKey }
 import ./views/outcomes { OutcomesPanel }
+import ./views/pens { PensPanel }
+import ./views/storage_time { StoragePanel }
 
 type Shortcut = cancel | undo | redo
 
@@ -36,5 +40,11 @@ view Page() {
       <CurvesPanel/>
       <OutcomesPanel/>
     </div>
+    <div class="linked">
+      <PensPanel/>
+      <StoragePanel/>
+    </div>
+    <FigureKey/>
+    <tooltips.Tooltips/>
   </main>
 }

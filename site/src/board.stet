@@ -1,8 +1,8 @@
 // What the farmer has selected, and the eggs that this leaves.
 import extra/undo
 import ./hatchery
-import ./rules/egg { Outcome }
-import ./rules/selection { Selection }
+import ./rules/egg { Outcome, Pen, Wait }
+import ./rules/selection { Picks, Selection }
 import ./rules/timebox { Timebox }
 
 // A box that's being dragged. Its index is past the last box's if it's a new one.
@@ -28,6 +28,10 @@ pub live picks = @chosen.picks
 pub live boxed = selection.inside(hatchery.eggs, @boxes)
 pub live selected = selection.picked(@boxed, @picks)
 pub live lit = @selected.filter(egg => @spotlight is none or @spotlight == egg.outcome)
+
+// Each linked chart ignores its own pick, so that the picked row can be compared with the others.
+pub live in_any_pen = selection.picked(@boxed, Picks { ..@picks, pen: none })
+pub live with_any_wait = selection.picked(@boxed, Picks { ..@picks, wait: none })
 
 pub live can_clear = @chosen != Selection {} or @spotlight is not none
 pub live can_undo = @history.can_undo()
@@ -60,9 +64,20 @@ pub fn remove_box(index: Size) {
   choose(next)
 }
 
-pub fn toggle_spotlight(outcome: Outcome) {
-  @spotlight = if @spotlight == outcome { none } else { outcome }
+// Choosing the same thing again unchooses it.
+fn toggled<T: Equal + Copy>(current: T?, pressed: T) -> T? {
+  if current == some(pressed) { none } else { some(pressed) }
 }
+
+fn set_picks(next: Picks) { choose(Selection { ..@chosen, picks: next }) }
+
+pub fn toggle_pen(pen: Pen) { set_picks(Picks { ..@picks, pen: toggled(@picks.pen, pen) }) }
+
+pub fn toggle_wait(wait: Wait) {
+  set_picks(Picks { ..@picks, wait: toggled(@picks.wait, wait) })
+}
+
+pub fn toggle_spotlight(outcome: Outcome) { @spotlight = toggled(@spotlight, outcome) }
 
 pub fn clear() {
   @spotlight = none

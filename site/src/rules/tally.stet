@@ -7,6 +7,14 @@ pub data Rate { part: Int, whole: Int } where 0 <= part <= whole and whole > 0
 // Rounds to the nearest percent, and a half goes up.
 pub fn Rate.percent(self) -> Int { (200 * @part + @whole) / (2 * @whole) }
 
+// A rate from fewer eggs than this is too shaky to point at.
+pub const enough_eggs = 10
+
+// Whether this is worth a farmer's attention, at 15 points or more below the usual rate.
+pub fn Rate.is_well_below(self, usual: Rate) -> Bool {
+  @whole >= enough_eggs and @percent() <= usual.percent() - 15
+}
+
 pub type Tally {
   pub readonly set: Size = 0,
   pub readonly hatched: Size = 0,

@@ -28,3 +28,10 @@ test "each count is of its own outcome" (outcomes: List<Outcome>, wanted: Outcom
 expect Rate { part: 2, whole: 3 }.percent() == 67
 expect Rate { part: 1, whole: 3 }.percent() == 33
 expect Rate { part: 1, whole: 8 }.percent() == 13
+
+test "a rate stands out when it's 15 points down, but not on the strength of a few eggs" {
+  usual = Rate { part: 75, whole: 100 }
+  expect Rate { part: 6, whole: 10 }.is_well_below(usual)
+  expect not Rate { part: 61, whole: 100 }.is_well_below(usual)
+  expect not Rate { part: 0, whole: 9 }.is_well_below(usual)
+}
