@@ -8,6 +8,7 @@ import ./views/marks { FigureKey }
 import ./views/outcomes { OutcomesPanel }
 import ./views/pens { PensPanel }
 import ./views/storage_time { StoragePanel }
+import ./views/trays { TraysPanel }
 
 type Shortcut = cancel | undo | redo
 
@@ -43,6 +44,7 @@ view Page() {
     <div class="linked">
       <PensPanel/>
       <StoragePanel/>
+      <TraysPanel/>
     </div>
     <FigureKey/>
     <tooltips.Tooltips/>

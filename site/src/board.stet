@@ -2,7 +2,7 @@
 import extra/undo
 import ./hatchery
 import ./rules/egg { Outcome, Pen, Wait }
-import ./rules/selection { Picks, Selection }
+import ./rules/selection { Picks, Place, Selection }
 import ./rules/timebox { Timebox }
 
 // A box that's being dragged. Its index is past the last box's if it's a new one.
@@ -32,6 +32,7 @@ pub live lit = @selected.filter(egg => @spotlight is none or @spotlight == egg.o
 // Each linked chart ignores its own pick, so that the picked row can be compared with the others.
 pub live in_any_pen = selection.picked(@boxed, Picks { ..@picks, pen: none })
 pub live with_any_wait = selection.picked(@boxed, Picks { ..@picks, wait: none })
+pub live in_any_place = selection.picked(@boxed, Picks { ..@picks, place: none })
 
 pub live can_clear = @chosen != Selection {} or @spotlight is not none
 pub live can_undo = @history.can_undo()
@@ -75,6 +76,10 @@ pub fn toggle_pen(pen: Pen) { set_picks(Picks { ..@picks, pen: toggled(@picks.pe
 
 pub fn toggle_wait(wait: Wait) {
   set_picks(Picks { ..@picks, wait: toggled(@picks.wait, wait) })
+}
+
+pub fn toggle_place(place: Place) {
+  set_picks(Picks { ..@picks, place: toggled(@picks.place, place) })
 }
 
 pub fn toggle_spotlight(outcome: Outcome) { @spotlight = toggled(@spotlight, outcome) }

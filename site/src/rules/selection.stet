@@ -4,10 +4,10 @@ import ./timebox { Timebox }
 
 pub type Place = incubator(Incubator) | tray(Tray)
 
-pub fn Place.has(self, egg: Egg) -> Bool {
+pub fn Place.covers(self, tray: Tray) -> Bool {
   match self {
-    :incubator(incubator) => egg.tray.incubator == incubator
-    :tray(tray) => egg.tray == tray
+    :incubator(incubator) => tray.incubator == incubator
+    :tray(own) => tray == own
   }
 }
 
@@ -17,7 +17,7 @@ pub data Picks { pen: Pen? = none, wait: Wait? = none, place: Place? = none }
 pub fn Picks.allow(self, egg: Egg) -> Bool {
   if @pen is some(pen) and egg.pen != pen { return false }
   if @wait is some(wait) and egg.wait() != wait { return false }
-  if @place is some(place) and not place.has(egg) { return false }
+  if @place is some(place) and not place.covers(egg.tray) { return false }
 
   true
 }

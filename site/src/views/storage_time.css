@@ -4,6 +4,7 @@
   display: grid;
   grid-template-rows: 1fr 24px 20px 20px;
   align-items: stretch;
+  gap: 0;
   padding: 4px 2px;
   line-height: 20px;
 }

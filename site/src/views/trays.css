@@ -1,0 +1,24 @@
+.cabinets { display: grid; grid-template-columns: repeat(auto-fit, minmax(165px, 1fr)); gap: 8px }
+
+.cabinet { padding: 3px; border: 1px solid var(--rule); border-radius: 10px }
+
+.incubator, .tray { display: grid; align-items: center; gap: 4px; width: 100%; padding: 2px 5px }
+.incubator { grid-template-columns: 1fr auto; margin-bottom: 2px; background-color: var(--sand) }
+.incubator > b { font-size: 13px; font-weight: 600 }
+.incubator .score { display: flex; flex-direction: row-reverse; gap: 2px; padding-block: 3px }
+.tray { grid-template-columns: 1.15rem 1fr 2.4rem }
+.passed-over { opacity: 0.45 }
+
+.score { display: grid; align-items: baseline; font-size: 13px; line-height: 1.2; text-align: right }
+.score small { padding-right: 3px; color: var(--muted-foreground); font-size: 11px }
+
+svg {
+  width: 100%;
+  height: auto;
+  max-height: 52px;
+  padding-bottom: 1px;
+  border-bottom: 2px solid color-mix(in srgb, var(--ink) 25%, transparent);
+}
+
+ellipse { fill: var(--rule); fill-opacity: 0.6 }
+.counted { fill: var(--tone); fill-opacity: 1 }

@@ -1,0 +1,90 @@
+// The incubators, drawn as cabinets of trays, with every egg in its place.
+import ../board
+import ../hatchery
+import ../rules/breakdown
+import ../rules/egg { Incubator, Tray, trays_per_incubator }
+import ../rules/season { eggs_per_load }
+import ../rules/selection { Place }
+import ../rules/tally { Tally }
+import ../rules/words
+import ./marks { HatchRate }
+
+live incubator_tallies = breakdown.by_incubator(board.in_any_place)
+live tray_tallies = breakdown.by_tray(board.in_any_place)
+live counted_ids = Set.of(board.in_any_place.map(egg => egg.id))
+
+pub view TraysPanel() {
+  <section class="panel" aria-label="Incubator trays">
+    <header>
+      <h2>"Incubator trays"</h2>
+      <p class="note">"Each row is a week’s eggs. Rates are chicks per fertile egg."</p>
+    </header>
+    <div class="cabinets">
+      for incubator in Incubator.all { <Cabinet incubator={incubator}/> }
+    </div>
+  </section>
+}
+
+view Cabinet(incubator: Incubator) {
+  live tally = @incubator_tallies[Int(incubator)]
+
+  <div class="cabinet">
+    <button
+      class="plain pick incubator"
+      data-incubator={incubator.name}
+      data-tip={words.outcomes(@tally)}
+      aria-pressed={board.picks.place == Place.incubator(incubator)}
+      on.click={board.toggle_place(:incubator(incubator))}
+    >
+      <b>"Incubator {incubator.letter}"</b>
+      <Score tally={@tally}/>
+    </button>
+    for shelf in 1..=trays_per_incubator { <TrayRow tray={Tray { incubator, shelf }}/> }
+  </div>
+}
+
+view TrayRow(tray: Tray) {
+  live tally = @tray_tallies[breakdown.row_of_tray(tray)]
+  live is_passed_over = board.picks.place is some(place) and not place.covers(tray)
+
+  <button
+    class="plain pick tray"
+    class.passed-over={@is_passed_over}
+    data-tray={tray.label()}
+    data-tip={words.outcomes(@tally)}
+    aria-pressed={board.picks.place == Place.tray(tray)}
+    on.click={board.toggle_place(:tray(tray))}
+  >
+    <span class="note">{tray.label()}</span>
+    <TrayEggs tray={tray}/>
+    <Score tally={@tally}/>
+  </button>
+}
+
+view Score(tally: Tally) {
+  <span class="score">
+    <HatchRate tally={tally}/>
+    <small>"{tally.hatched}/{tally.fertile()}"</small>
+  </span>
+}
+
+// Each egg has a cell that's 10 units wide and 8 high.
+view TrayEggs(tray: Tray) {
+  live eggs = hatchery.eggs.filter(egg => egg.tray == tray)
+
+  <svg
+    viewBox="0 0 {10 * eggs_per_load} {8 * @eggs.size.ceil_div(eggs_per_load)}"
+    aria-hidden="true"
+  >
+    for place, egg in @eggs {
+      <ellipse
+        class={egg.outcome.name}
+        class.counted={@counted_ids.has(egg.id)}
+        cx={10 * (place % eggs_per_load) + 5}
+        cy={8 * (place / eggs_per_load) + 4}
+        rx="4.2"
+        ry="3.2"
+      />
+    }
+  </svg>
+}
