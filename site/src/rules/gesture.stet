@@ -1,6 +1,7 @@
 // How a drag or a key reshapes a box. Boxes snap to whole days and to tenths of a percent, so that
 // the numbers on a box's label are exactly the ones that select eggs.
-import ./egg { Day, Loss, final_day }
+import ./corridor { Corridor }
+import ./egg { Day, final_day }
 import ./scale { top_loss }
 import ./timebox { Timebox }
 
@@ -31,6 +32,12 @@ pub fn between(day: Int, other_day: Int, loss: Int, other_loss: Int) -> Timebox 
     low: min(loss, other_loss).clamp(0, top_loss),
     high: max(loss, other_loss).clamp(0, top_loss),
   }
+}
+
+// A box from the corridor's floor on one day to its ceiling on a later one.
+pub fn around(corridor: Corridor, first_day: Day, last_day: Day) -> Timebox {
+  (low, high) = (corridor.on(first_day).low, corridor.on(last_day).high)
+  between(first_day, last_day, low / loss_step * loss_step, high.ceil_div(loss_step) * loss_step)
 }
 
 // A box that's pushed against the chart's edge stops there, and keeps its size.
@@ -81,5 +88,19 @@ pub fn dragged(grip: Grip, from: Point, to: Point) -> Timebox {
       if handle.moves_low { loss } else { box.low },
       if handle.moves_high { loss } else { box.high },
     )
+  }
+}
+
+pub type Edge = first_day | last_day | low | high
+
+// Sets one edge to a day or a percentage that was typed. If that's past the opposite edge, it takes
+// that one along, so a range can be retyped from either end.
+pub fn typed(box: Timebox, edge: Edge, number: F64) -> Timebox {
+  (day, loss) = (nearest_day(number), nearest_step(100.0 * number))
+  match edge {
+    :first_day => between(day, max(day, box.last_day), box.low, box.high)
+    :last_day => between(min(day, box.first_day), day, box.low, box.high)
+    :low => between(box.first_day, box.last_day, loss, max(loss, box.high))
+    :high => between(box.first_day, box.last_day, min(loss, box.low), loss)
   }
 }

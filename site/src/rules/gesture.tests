@@ -1,3 +1,5 @@
+import ./samples { steady_egg }
+
 const box = Timebox { first_day: 10, last_day: 14, low: 300, high: 600 }
 
 fn drag(grip: Grip, from: (F64, F64), to: (F64, F64)) -> (Int, Int, Int, Int) {
@@ -32,4 +34,17 @@ test "a handle moves only its own edges" {
 test "an edge that's dragged past its opposite swaps with it, but one that's keyed stops" {
   expect drag(:handle(box, :left), (10.0, 400.0), (20.0, 400.0)) == (14, 20, 300, 600)
   expect stretched(box, -9, -900) == Timebox { first_day: 10, last_day: 10, low: 300, high: 300 }
+}
+
+test "a typed edge is snapped, kept on the chart, and pushes its opposite along" {
+  expect typed(box, :low, 4.26) == Timebox { ..box, low: 430 }
+  expect typed(box, :high, 500.0) == Timebox { ..box, high: 2400 }
+  expect typed(box, :high, -1.0) == Timebox { ..box, low: 0, high: 0 }
+  expect typed(box, :first_day, 30.0) == Timebox { ..box, first_day: 30, last_day: 30 }
+  expect typed(box, :last_day, 12.0) == Timebox { ..box, last_day: 12 }
+}
+
+test "a box around the corridor is rounded outward" {
+  corridor = Corridor.find([steady_egg(31), steady_egg(39)]) else panic("there are chicks")
+  expect around(corridor, 12, 16) == Timebox { first_day: 12, last_day: 16, low: 370, high: 630 }
 }

@@ -11,6 +11,13 @@ pub fn Place.covers(self, tray: Tray) -> Bool {
   }
 }
 
+pub fn Place.label(self) -> Text {
+  match self {
+    :incubator(incubator) => "Incubator {incubator.letter}"
+    :tray(tray) => "Tray {tray.label()}"
+  }
+}
+
 // A pick that's none lets every egg through.
 pub data Picks { pen: Pen? = none, wait: Wait? = none, place: Place? = none }
 

@@ -5,6 +5,7 @@ import ../hatchery
 import ../rules/egg { Egg }
 import ../rules/scale
 import ./brush { Brush }
+import ./filters { Filters }
 import ./plot { Axes, CorridorEdges, CorridorFill, Layer }
 
 pub view CurvesPanel() {
@@ -19,6 +20,7 @@ pub view CurvesPanel() {
       <Layer><CorridorEdges/></Layer>
       <Brush/>
     </Axes>
+    <Filters/>
   </section>
 }
 

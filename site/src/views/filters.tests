@@ -1,0 +1,59 @@
+import test_tabs { BrowserTab, css, open_tab }
+import ../driving { all_eggs, boxes, drag, shows_just, stays }
+
+with test_tabs
+
+fn enter(tab: BrowserTab, field: Str, text: Str) {
+  tab.type(field, text)
+  tab.press("enter")
+}
+
+test "a box can be added and typed in, without a pointer" {
+  tab = open_tab("/")
+  tab.click("Add a box")
+  enter(tab, "First day of box 1", "30")
+  enter(tab, "Last day of box 1", "33")
+  enter(tab, "Least loss in box 1", "13.5")
+  enter(tab, "Most loss in box 1", "20")
+  expect boxes(tab) == ["Box 1: Days 30–33, 13.5–20.0%"]
+  expect shows_just(tab, all_eggs().filter(egg => stays(egg, 30, 33, 1350, 2000)))
+}
+
+test "a number that's off the chart is pulled back, and a blank changes nothing" {
+  tab = open_tab("/")
+  tab.click("Add a box")
+  enter(tab, "Last day of box 1", "99")
+  expect tab.value("Last day of box 1") == "40"
+  enter(tab, "Last day of box 1", "50")
+  expect tab.value("Last day of box 1") == "40"
+
+  before = boxes(tab)
+  enter(tab, "Least loss in box 1", "")
+  tab.focus("Add a box")
+  expect boxes(tab) == before and tab.value("Least loss in box 1") != ""
+}
+
+test "removing a box or a pick leaves the others" {
+  tab = open_tab("/")
+  drag(tab, (10.0, 6.0), (14.0, 3.0))
+  drag(tab, (34.0, 14.0), (38.0, 22.0))
+  tab.click(css("[data-pen='3']"))
+  tab.click(css("[data-tray=C1]"))
+  tab.click("Remove box 1")
+  tab.click("Remove Tray C1")
+  expect boxes(tab) == ["Box 1: Days 34–38, 14.0–22.0%"]
+  expect tab.value("First day of box 1") == "34"
+  expect tab.texts(css(".picked")) == ["Pen 3, Cleo & Kito"]
+  expect shows_just(
+    tab,
+    all_eggs().filter(egg => egg.pen == :third and stays(egg, 34, 38, 1400, 2200)),
+  )
+}
+
+test "a number that's typed but not entered goes to its own box when another is drawn" {
+  tab = open_tab("/")
+  drag(tab, (10.0, 6.0), (14.0, 3.0))
+  tab.type("Most loss in box 1", "7")
+  drag(tab, (34.0, 14.0), (38.0, 22.0))
+  expect boxes(tab) == ["Box 1: Days 10–14, 3.0–7.0%", "Box 2: Days 34–38, 14.0–22.0%"]
+}
