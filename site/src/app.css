@@ -6,8 +6,9 @@ main { display: grid; gap: 12px; max-width: 1560px; margin: auto; padding: 12px 
 
 .top { display: grid; grid-template-columns: minmax(0, 1fr) 330px; gap: 12px }
 .linked { display: grid; grid-template-columns: 10fr 6fr 14fr; gap: 12px }
+.bottom { display: grid; grid-template-columns: 380px minmax(0, 1fr); gap: 12px }
 
 @media (max-width: 900px) {
   main { padding-inline: 10px }
-  .top, .linked { grid-template-columns: minmax(0, 1fr) }
+  .top, .linked, .bottom { grid-template-columns: minmax(0, 1fr) }
 }

@@ -4,6 +4,7 @@ import widgets/tooltips
 import ./board
 import ./views/brush
 import ./views/curves { CurvesPanel }
+import ./views/findings { CorridorPanel }
 import ./views/marks { FigureKey }
 import ./views/outcomes { OutcomesPanel }
 import ./views/pens { PensPanel }
@@ -47,6 +48,9 @@ view Page() {
       <TraysPanel/>
     </div>
     <FigureKey/>
+    <div class="bottom">
+      <CorridorPanel/>
+    </div>
     <tooltips.Tooltips/>
   </main>
 }

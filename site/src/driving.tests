@@ -62,3 +62,25 @@ pub fn fertility(eggs: [Egg]) -> Text {
   each_outcome = counts(eggs)
   share(each_outcome[..3].sum(), each_outcome[..4].sum())
 }
+
+// The season has 515 chicks, so the corridor leaves out 25 on each side.
+pub fn corridor_on(eggs: [Egg], day: Int) -> (Int, Int) {
+  losses = eggs.filter(egg => egg.outcome == :hatched).map(egg => egg.curve[day]).sorted()
+  expect losses.size == 515
+  (losses[25], losses[489])
+}
+
+pub fn carried_on(egg: Egg, today: Int, day: Int) -> Int {
+  egg.curve[today] + (egg.curve[today] - egg.curve[today - 7]) * (day - today) / 7
+}
+
+pub fn is_listed_on(today: Int, egg: Egg, edges: [(Int, Int)]) -> Bool {
+  for day in today..=40 {
+    if not (edges[day].0 <= carried_on(egg, today, day) <= edges[day].1) { return true }
+  }
+
+  false
+}
+
+// Rounding comes first, since a tie such as 17.65 has no exact float.
+pub fn percent(loss: Int) -> Text { "{((F64(loss) / 10.0).round() / 10.0).to_fixed(1)}%" }

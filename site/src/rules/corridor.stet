@@ -57,3 +57,9 @@ pub fn Corridor.find(eggs: [Egg]) -> Corridor? {
 }
 
 pub fn Corridor.on(self, day: Day) -> Band { @bands[day] }
+
+// The finished eggs that ended on this side of the corridor.
+pub fn Corridor.ended(self, side: Side, eggs: [Egg]) -> List<Egg> {
+  band = @on(final_day)
+  eggs.filter(egg => egg.outcome != :incubating and band.side_of(egg.latest_loss()) == side)
+}

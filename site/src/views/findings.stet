@@ -1,0 +1,87 @@
+// What the whole season says about the corridor, and about the warnings that come from it.
+import ../hatchery
+import ../rules/breakdown
+import ../rules/corridor { Side }
+import ../rules/egg { Egg, final_day }
+import ../rules/forecast
+import ../rules/scale
+import ../rules/tally { Tally, enough_eggs }
+import ../rules/words
+
+// The columns run from 6% to 24%, two points at a time.
+const least_loss = 600
+const column_width = 200
+const column_count = 9
+
+const replay_day = 21
+
+pub view CorridorPanel() {
+  live ending = hatchery.corridor.on(final_day)
+  live replayed = forecast.replay(hatchery.eggs, hatchery.corridor, replay_day)
+
+  <section class="panel" aria-label="The corridor">
+    <h2>"The corridor"</h2>
+    <p id="corridor-summary">
+      "On each day it holds the middle nine tenths of the {hatchery.corridor.chick_count} eggs that "
+      "hatched. By day {final_day} it runs from "
+      <b>{words.percent(@ending.low)}</b>" to "<b>{words.percent(@ending.high)}</b>"."
+    </p>
+    <h3>"Hatch rate by weight lost at day {final_day}"</h3>
+    <RateColumns/>
+    <dl id="endings">
+      for side in Side.all {
+        <Finding label="Ended {side.name}" eggs={hatchery.corridor.ended(side, hatchery.eggs)}/>
+      }
+    </dl>
+    <h3>"Is a warning worth heeding?"</h3>
+    <p class="note">
+      "These are the hatch rates of this season’s finished eggs, split by what the list would have "
+      "said on their day {replay_day}."
+    </p>
+    <dl id="replay">
+      <Finding label="Listed" eggs={@replayed.0}/>
+      <Finding label="Not listed" eggs={@replayed.1}/>
+    </dl>
+  </section>
+}
+
+fn place_of(loss: Int) -> F64 { scale.length(loss - least_loss, column_width * column_count) }
+
+view RateColumns() {
+  live ending = hatchery.corridor.on(final_day)
+  live tallies = breakdown.by_final_loss(hatchery.eggs, least_loss, column_width, column_count)
+
+  <div class="rate-columns">
+    <div
+      class="shade"
+      style.left="{place_of(@ending.low)}%"
+      style.right="{100.0 - place_of(@ending.high)}%"
+    ></div>
+    for i, tally in @tallies key i {
+      from = (least_loss + i * column_width) / 100
+      rate = tally.hatch_rate()
+      tip = "{from}–{from + column_width / 100}%: {tally.hatched} of {tally.fertile()} hatched"
+      <div
+        class="column"
+        class.shaky={tally.fertile() < enough_eggs}
+        role="img"
+        aria-label={tip}
+        data-tip={tip}
+      >
+        <b>{words.rate(rate)}</b>
+        <span style.height="{rate?.percent() else 0}px"></span>
+        <small>"{from}%"</small>
+      </div>
+    }
+  </div>
+}
+
+view Finding(label: Str, eggs: [Egg]) {
+  live tally = Tally.of(eggs)
+
+  <div>
+    <dt>{label}</dt>
+    <dd><b>{words.rate(@tally.hatch_rate())}</b></dd>
+    <dd class="note">"{@tally.hatched} of {@tally.fertile()} fertile"</dd>
+  </div>
+}
