@@ -10,6 +10,7 @@
   --sand: light-dark(#f5eee1, #17140f);
   --shell: light-dark(#fffdf8, #221e17);
   --ink: light-dark(#33291c, #f3ead9);
+  --background: var(--shell);
   --rule: light-dark(#e8dfcd, #3a3327);
   --corridor: light-dark(#f7dd8f, #5c4a1b);
 

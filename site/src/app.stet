@@ -1,7 +1,10 @@
 // A dashboard for an ostrich hatchery.
+import icons { Icon }
 import widgets/shortcuts { Command }
 import widgets/tooltips
 import ./board
+import ./hatchery
+import ./rules/words
 import ./views/brush
 import ./views/curves { CurvesPanel }
 import ./views/findings { CorridorPanel }
@@ -10,6 +13,7 @@ import ./views/outcomes { OutcomesPanel }
 import ./views/pens { PensPanel }
 import ./views/storage_time { StoragePanel }
 import ./views/trays { TraysPanel }
+import ./views/watch_list { WatchList }
 
 type Shortcut = cancel | undo | redo
 
@@ -37,6 +41,9 @@ view Page() {
         "An ostrich egg has to lose about 14% of its weight as water. Too much or too little harms "
         "the chick. This season is made up."
       </p>
+      <a class="button" href="#lists">
+        <Icon name={icons.triangle_alert}/>"{words.eggs(hatchery.warnings.size)} heading off course"
+      </a>
     </header>
     <div class="top">
       <CurvesPanel/>
@@ -50,6 +57,7 @@ view Page() {
     <FigureKey/>
     <div class="bottom">
       <CorridorPanel/>
+      <section id="lists" class="panel" aria-label="Lists of eggs"><WatchList/></section>
     </div>
     <tooltips.Tooltips/>
   </main>

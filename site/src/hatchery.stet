@@ -1,5 +1,7 @@
 // The season that the page shows, and what follows from it whatever is selected.
 import ./rules/corridor { Corridor }
+import ./rules/egg { Egg }
+import ./rules/forecast
 import ./rules/season
 import ./rules/tally { Tally }
 
@@ -8,3 +10,7 @@ const seed = 1
 pub live eggs = season.make(seed)
 pub live corridor = Corridor.find(@eggs) else panic("the made-up season has chicks in it")
 pub live tally = Tally.of(@eggs)
+pub live warnings = forecast.warnings(@eggs, @corridor)
+
+// Eggs are numbered from 1, in the order that they were set.
+pub fn egg_with_id(id: Int) -> Egg { @eggs[id - 1] }

@@ -10,6 +10,11 @@ pub fn Band.side_of(self, loss: Int) -> Side {
   if loss < @low { :below } else if loss > @high { :above } else { :inside }
 }
 
+pub fn Band.middle(self) -> Int { (@low + @high) / 2 }
+
+// How far a loss is past the nearer edge, which is 0 if it's inside.
+pub fn Band.distance_to(self, loss: Int) -> Int { max(max(@low - loss, loss - @high), 0) }
+
 // The band leaves out at most a twentieth of the losses on each side, and no narrower one would.
 spec fn is_middle_of(band: Band, losses: [Loss]) -> Bool {
   20 * losses.count(loss => loss < band.low) <= losses.size

@@ -18,4 +18,5 @@ test "only eggs that hatched shape the corridor" {
 test "a band's edges are inside it" {
   band = Band { low: 10, high: 20 }
   expect [9, 10, 20, 21].map(loss => band.side_of(loss)) == [:below, :inside, :inside, :above]
+  expect [7, 10, 20, 24].map(loss => band.distance_to(loss)) == [3, 0, 0, 4]
 }

@@ -19,6 +19,13 @@ pub fn expected_loss(egg: Egg, day: Day) -> Int {
   egg.latest_loss() + loss_in_past_week(egg) * (day - egg.age()) / trend_days
 }
 
+// The expected loss on each day from today on.
+pub fn course(egg: Egg) -> List<Int> {
+  require has_trend(egg)
+
+  List.filled_by(final_day + 1 - egg.age(), ahead => expected_loss(egg, egg.age() + ahead))
+}
+
 // `day` is the first, from today on, on which the egg is expected outside the corridor, and `side`
 // is where it is then. `ending` is where it's expected to finish, which may be back inside.
 pub data Warning { egg: Egg, day: Day, side: Side, ending: Side }

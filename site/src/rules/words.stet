@@ -1,5 +1,7 @@
 // How the page writes its numbers.
+import ./corridor { Side }
 import ./egg { Outcome }
+import ./forecast { Warning }
 import ./tally { Rate, Tally }
 import ./timebox { Timebox }
 
@@ -22,6 +24,18 @@ pub fn outcomes(tally: Tally) -> Text {
   present = Outcome.all.filter(outcome => tally.count(outcome) > 0)
   counts = present.map(outcome => "{tally.count(outcome)} {outcome.label.lower_ascii()}")
   "{eggs(tally.set)} set: {counts.join(", ")}"
+}
+
+pub fn heading(warning: Warning) -> Text {
+  side = if warning.side == :above { "Above" } else { "Below" }
+  if warning.day == warning.egg.age() { "{side} now" } else { "{side} from day {warning.day}" }
+}
+
+// An egg above the corridor is drying out, and one below it is holding on to its water.
+pub table remedy(ending: Side) -> Str {
+  :above  => "Damper air"
+  :inside => "Just watching"
+  :below  => "Drier air"
 }
 
 pub fn box(timebox: Timebox) -> Text {

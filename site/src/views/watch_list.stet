@@ -1,0 +1,111 @@
+// The incubating eggs that are heading outside the corridor. Boxes and picks don't narrow it, so
+// that looking into one question can't hide an egg that needs help.
+import fields
+import extra/data_table { Query, column }
+import ../hatchery
+import ../rules/egg { Egg, final_day }
+import ../rules/forecast { Warning, trend_days }
+import ../rules/scale
+import ../rules/words
+
+data Row {
+  id: Int,
+  tray: Text,
+  parents: Text,
+  age: Int,
+  lost: Int,
+  expected: Int,
+  miss: Int,
+  heading: Text,
+  needs: Text,
+}
+
+Row is fields.Fields
+
+fn row_for(warning: Warning) -> Row {
+  egg = warning.egg
+  expected = forecast.expected_loss(egg, final_day)
+  Row {
+    id: egg.id,
+    tray: egg.tray.label(),
+    parents: egg.pen.parents(),
+    age: egg.age(),
+    lost: egg.latest_loss(),
+    expected,
+    miss: hatchery.corridor.on(final_day).distance_to(expected),
+    heading: words.heading(warning),
+    needs: words.remedy(warning.ending),
+  }
+}
+
+pub view WatchList() {
+  var query = Query { page_size: 10 }
+  live rows = hatchery.warnings.map(row_for)
+  live too_young = hatchery.eggs.count(egg => not forecast.has_trend(egg))
+  live columns = [
+    column("id", "Egg"),
+    column("tray", "Tray"),
+    column("parents", "Parents"),
+    column("age", "Day"),
+    column("lost", "Lost"),
+    column("course", "Course", has_data: false),
+    column("heading", "Corridor"),
+    column("expected", "By day {final_day}"),
+    column("miss", "Off by"),
+    column("needs", "Needs"),
+  ]
+  live table = data_table.table(
+    @rows,
+    row => "{row.id}",
+    @columns,
+    @query,
+    default_sort: "-miss",
+    on.query: @query = value,
+  )
+
+  <p id="watch-summary" class="note">
+    "Of {words.eggs(hatchery.tally.incubating)} incubating, these are outside the corridor, or will "
+    "be if they go on as they have for the past {trend_days} days. Your selection never hides one. "
+    "The {@too_young} that are under {trend_days} days old aren’t judged yet."
+  </p>
+  <data_table.Table
+    table={@table}
+    label="Eggs heading off course"
+    empty="Every egg is on course."
+    class="in-pane"
+  >
+    view cell(row, field) {
+      match field {
+        "lost" => "{words.percent(row.lost)}"
+        "expected" => "{words.percent(row.expected)}"
+        "miss" => if row.miss == 0 { "–" } else { "{words.tenths(row.miss)} pts" }
+        "course" => <Course egg={hatchery.egg_with_id(row.id)}/>
+        else => "{@table.cell_text(row, field)}"
+      }
+    }
+  </data_table.Table>
+  <data_table.Footer table={@table}/>
+}
+
+// Measures losses from the middle of the corridor, which lays it flat enough for a small drawing.
+fn flattened(losses: [Int], first_day: Int = 0) -> Text {
+  bands = hatchery.corridor.bands[first_day..]
+  scale.points(
+    List.filled_by(losses.size, i => losses[i] - bands[i].middle()),
+    first_day: first_day,
+  )
+}
+
+view Course(egg: Egg) {
+  live bands = hatchery.corridor.bands
+  live floor = flattened(@bands.map(band => band.low))
+  live ceiling = flattened(@bands.map(band => band.high))
+
+  <svg viewBox="0 -1000 {final_day} 2000" preserveAspectRatio="none" aria-hidden="true">
+    <g transform="scale(1 -1)">
+      <path class="band" d="M{@floor} V0 Z M{@ceiling} V0 Z"/>
+      <polyline points={flattened(egg.curve.map(loss => loss))}/>
+      <polyline class="ahead" points={flattened(forecast.course(egg), first_day: egg.age())}/>
+    </g>
+  </svg>
+}

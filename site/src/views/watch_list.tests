@@ -1,0 +1,62 @@
+import test_tabs { BrowserTab, css, open_tab }
+import ../driving { all_eggs, carried_on, corridor_on, drag, is_listed_on, percent }
+import ../rules/egg { Egg }
+
+with test_tabs
+
+fn edges() -> List<(Int, Int)> {
+  eggs = all_eggs()
+  List.filled_by(41, day => corridor_on(eggs, day))
+}
+
+fn final_loss(egg: Egg) -> Int { carried_on(egg, egg.curve.size - 1, 40) }
+
+// The eggs that should be listed, with the one that will miss by most first.
+fn off_course() -> List<Egg> {
+  corridor = edges()
+  (low, high) = corridor[40]
+  current = all_eggs().filter(egg => egg.outcome == :incubating and egg.curve.size > 7)
+  listed = current.filter(egg => is_listed_on(egg.curve.size - 1, egg, corridor))
+  listed.sorted_by(egg => min(0, min(final_loss(egg) - low, high - final_loss(egg))))
+}
+
+fn cells(tab: BrowserTab, column: Int) -> List<Text> {
+  tab.texts(css("#lists tbody td:nth-child({column})"))
+}
+
+test "every egg that's heading outside is listed, worst first, with where it will end" {
+  tab = open_tab("/")
+  tab.type("Rows per page", "50")
+  (eggs, (low, high)) = (off_course(), edges()[40])
+  expect tab.is_visible("{eggs.size} eggs heading off course")
+  expect cells(tab, 1) == eggs.map(egg => "{egg.id}")
+  expect cells(tab, 2) == eggs.map(egg => "{egg.tray.incubator.letter}{egg.tray.shelf}")
+  expect cells(tab, 4) == eggs.map(egg => "{egg.curve.size - 1}")
+  expect cells(tab, 5) == eggs.map(egg => percent(egg.curve[egg.curve.size - 1]))
+  expect cells(tab, 8) == eggs.map(egg => percent(final_loss(egg)))
+  for i, need in cells(tab, 10) {
+    expect (need == "Damper air") == (final_loss(eggs[i]) > high)
+    expect (need == "Drier air") == (final_loss(eggs[i]) < low)
+  }
+}
+
+test "the list says which eggs are outside already, and which have yet to leave" {
+  tab = open_tab("/")
+  tab.type("Rows per page", "50")
+  (corridor, headings) = (edges(), cells(tab, 7))
+  expect headings.any(heading => heading.contains("from day"))
+  for i, egg in off_course() {
+    today = egg.curve.size - 1
+    expect (headings[i] == "Above now") == (egg.curve[today] > corridor[today].1)
+    expect (headings[i] == "Below now") == (egg.curve[today] < corridor[today].0)
+  }
+}
+
+test "a selection hides nothing from the list" {
+  tab = open_tab("/")
+  before = cells(tab, 1)
+  drag(tab, (5.0, 20.0), (9.0, 22.0))
+  expect tab.count(css(".curve")) == 0 and before.size == 10 and cells(tab, 1) == before
+  expect tab.has_text(css("#watch-summary"), "Of 216 eggs incubating")
+  expect tab.has_text(css("#watch-summary"), "The 36 that are under 7 days old")
+}
