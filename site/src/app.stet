@@ -5,8 +5,10 @@ import widgets/tooltips
 import ./board
 import ./hatchery
 import ./rules/words
+import ./spotted
 import ./views/brush
 import ./views/curves { CurvesPanel }
+import ./views/egg_sheet { EggSheet }
 import ./views/findings { CorridorPanel }
 import ./views/marks { FigureKey }
 import ./views/outcomes { OutcomesPanel }
@@ -59,6 +61,7 @@ view Page() {
       <CorridorPanel/>
       <section id="lists" class="panel" aria-label="Lists of eggs"><WatchList/></section>
     </div>
+    if spotted.opened is some(id) { <EggSheet egg={hatchery.egg_with_id(id)}/> }
     <tooltips.Tooltips/>
   </main>
 }

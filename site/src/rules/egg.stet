@@ -81,4 +81,8 @@ pub fn Egg.age(self) -> Day { @curve.size - 1 }
 
 pub fn Egg.latest_loss(self) -> Loss { @curve[@age()] }
 
+pub fn Egg.latest_grams(self) -> Int {
+  (@grams_at_set * (10_000 - @latest_loss()) + 5_000) / 10_000
+}
+
 pub fn Egg.wait(self) -> Wait { wait_for(@stored_days) }

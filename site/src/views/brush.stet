@@ -1,12 +1,17 @@
 // The surface on top of the curves, where boxes are drawn, moved and resized.
 import ../board
 import ../rules/gesture { Grip, Handle, Point }
-import ../rules/scale { across, up }
+import ../rules/pointing
+import ../rules/scale { across, top_loss, up }
 import ../rules/timebox { Timebox }
 import ../rules/words
+import ../spotted
 
 // A press that moves fewer pixels than this is a click, and changes no box.
 const drag_threshold = 4.0
+
+// How many pixels from a curve the pointer can be, and still be on it.
+const curve_reach = 8.0
 
 data Press { pointer: Int, index: Size, grip: Grip, x: F64, y: F64, from: Point, is_drag: Bool }
 
@@ -16,6 +21,10 @@ var press: Press? = none
 var touched: (Size, Grip)? = none
 
 fn point_of(event: PointerEvent) -> Point { Point.at(event.x, event.y, event.width, event.height) }
+
+fn egg_under(event: PointerEvent) -> Int? {
+  pointing.nearest(board.lit, point_of(event), curve_reach / event.height * F64(top_loss))
+}
 
 fn touch(index: Size, grip: Grip) {
   if @touched is none { @touched = (index, grip) }
@@ -31,18 +40,23 @@ fn begin(event: PointerEvent) {
 }
 
 fn follow(event: PointerEvent) {
-  held = @press else return
+  held =
+    @press else return spotted.hover(if event.target_is_self { egg_under(event) } else { none })
   if held.pointer != event.id { return }
   distance = max((event.x - held.x).abs(), (event.y - held.y).abs())
   if not held.is_drag and distance < drag_threshold { return }
   @press = Press { ..held, is_drag: true }
+  spotted.hover(none)
   board.show_draft(held.index, gesture.dragged(held.grip, held.from, point_of(event)))
 }
 
 fn finish(event: PointerEvent) {
-  if @press?.pointer != event.id { return }
+  held = @press else return
+  if held.pointer != event.id { return }
+  was_click = not held.is_drag and held.grip == :new_box
   @press = none
   board.keep_draft()
+  if was_click and egg_under(event) is some(id) { spotted.open(id) }
 }
 
 // Puts things back as they were before the press.
@@ -80,6 +94,7 @@ pub view Brush() {
     on.pointerdown={begin(event)}
     on.pointermove={follow(event)}
     on.pointerup={finish(event)}
+    on.pointerleave={spotted.hover(none)}
     on.pointercancel={if @press?.pointer == event.id { cancel() }}
   >
     for index, box in board.boxes key index { <Frame index={index} box={box}/> }

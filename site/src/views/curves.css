@@ -11,3 +11,19 @@
 }
 
 .curve { stroke: var(--tone); stroke-width: 1 }
+
+/* Curves start at the bottom left, so the top left corner is always free. */
+.caption {
+  position: absolute;
+  top: 10px;
+  left: 12px;
+  display: grid;
+  gap: 1px;
+  max-width: min(20rem, 55%);
+  padding: 8px 12px;
+  border-radius: 10px;
+  background: var(--sand);
+  font-size: 13px;
+}
+
+.caption .swatch { vertical-align: -2px }

@@ -4,9 +4,11 @@ import ../board
 import ../hatchery
 import ../rules/egg { Egg }
 import ../rules/scale
+import ../rules/words
+import ../spotted
 import ./brush { Brush }
 import ./filters { Filters }
-import ./plot { Axes, CorridorEdges, CorridorFill, Layer }
+import ./plot { Axes, CorridorEdges, CorridorFill, Layer, Trace }
 
 pub view CurvesPanel() {
   <section class="panel curves" aria-label="Weight lost">
@@ -18,6 +20,7 @@ pub view CurvesPanel() {
       <Layer><CorridorFill/><AllCurves/></Layer>
       <Layer><SelectedCurves/></Layer>
       <Layer><CorridorEdges/></Layer>
+      if spotted.hovered is some(id) { <Hovered egg={hatchery.egg_with_id(id)}/> }
       <Brush/>
     </Axes>
     <Filters/>
@@ -55,4 +58,13 @@ view SelectedCurves() {
 
 view Curve(egg: Egg) {
   <polyline class="curve {egg.outcome.name}" data-egg={egg.id} points={scale.points(egg.curve)}/>
+}
+
+view Hovered(egg: Egg) {
+  <Layer><Trace egg={egg}/></Layer>
+  <p class="caption hovered {egg.outcome.name}">
+    <b><span class="swatch"></span>" Egg {egg.id} · {egg.outcome.label}"</b>
+    <span>"{egg.pen.parents()} · tray {egg.tray.label()}"</span>
+    <span>"{words.percent(egg.latest_loss())} by day {egg.age()} · click for more"</span>
+  </p>
 }

@@ -21,3 +21,7 @@
 
 .corridor-fill { fill: var(--corridor); opacity: 0.6 }
 .corridor-edge { stroke: var(--ink); stroke-width: 1.5; stroke-dasharray: 5 4 }
+
+.halo { stroke: var(--shell); stroke-width: 6 }
+.trace, .forecast { stroke: var(--tone); stroke-width: 2.5; stroke-linecap: round }
+.forecast { stroke-dasharray: 1 6 }

@@ -1,6 +1,7 @@
 // The parts that every chart of weight loss is made from.
 import ../hatchery
-import ../rules/egg { final_day }
+import ../rules/egg { Egg, final_day }
+import ../rules/forecast
 import ../rules/scale { across, top_loss, up }
 
 // Draws the axes. Its children are laid over each other, in the space between those.
@@ -44,4 +45,17 @@ pub view CorridorEdges() {
 
   <polyline class="corridor-edge" points={scale.points(@bands.map(band => band.low))}/>
   <polyline class="corridor-edge" points={scale.points(@bands.map(band => band.high))}/>
+}
+
+// One egg's curve in bold, and its forecast if it has one.
+pub view Trace(egg: Egg) {
+  <g class={egg.outcome.name}>
+    <polyline class="halo" points={scale.points(egg.curve)}/>
+    <polyline class="trace" points={scale.points(egg.curve)}/>
+    if egg.outcome == :incubating and forecast.has_trend(egg) {
+      ahead = scale.points(forecast.course(egg), first_day: egg.age())
+      <polyline class="halo" points={ahead}/>
+      <polyline class="forecast" points={ahead}/>
+    }
+  </g>
 }

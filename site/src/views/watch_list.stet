@@ -7,6 +7,7 @@ import ../rules/egg { Egg, final_day }
 import ../rules/forecast { Warning, trend_days }
 import ../rules/scale
 import ../rules/words
+import ./egg_sheet { EggLink }
 
 data Row {
   id: Int,
@@ -76,6 +77,7 @@ pub view WatchList() {
   >
     view cell(row, field) {
       match field {
+        "id" => <EggLink id={row.id}/>
         "lost" => "{words.percent(row.lost)}"
         "expected" => "{words.percent(row.expected)}"
         "miss" => if row.miss == 0 { "–" } else { "{words.tenths(row.miss)} pts" }

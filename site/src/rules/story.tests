@@ -1,0 +1,23 @@
+import ./samples { egg_with, steady_egg }
+
+fn told(egg: Egg) -> Text {
+  tell(egg, Corridor.find([steady_egg(30), steady_egg(40)]) else panic("there are chicks"))
+}
+
+test "a finished egg's story says where it ended" {
+  expect told(steady_egg(45, outcome: :died_late)) == "It lost 18.0%, and ended above the corridor."
+  expect told(steady_egg(35, outcome: :infertile)).ends_with("count against its incubator.")
+}
+
+test "an incubating egg's story says where it's heading, and what would help" {
+  expect told(steady_egg(60, outcome: :incubating, age: 3)).starts_with("It’s too young")
+  expect told(steady_egg(35, outcome: :incubating, age: 10)).starts_with("It’s on course.")
+  expect told(steady_egg(20, outcome: :incubating, age: 10))
+    == "It’s below the corridor now. At this past week’s pace it will have lost 8.0% by day 40. "
+      + "Drier air would speed its loss."
+
+  quickened = List.filled_by(18, day => 35 * day + 10 * max(day - 10, 0))
+  expect told(egg_with(quickened, outcome: :incubating))
+    == "It’s heading above the corridor, from day 21. At this past week’s pace it will have lost "
+      + "17.0% by day 40. Damper air would slow its loss."
+}

@@ -1,0 +1,51 @@
+// Everything that's known about one egg.
+import icons { Icon }
+import widgets/dialog
+import ../hatchery
+import ../rules/egg { Egg }
+import ../rules/story
+import ../spotted
+import ./plot { Axes, CorridorEdges, CorridorFill, Layer, Trace }
+
+// In a data table, this makes its whole row open the egg.
+pub view EggLink(id: Int) {
+  <button class="link row-link" aria-label="Open egg {id}" on.click={spotted.open(id)}>
+    "{id}"
+  </button>
+}
+
+pub view EggSheet(egg: Egg) {
+  <dialog.Sheet side={:right} class="sheet" aria-label="Egg {egg.id}" on.close={spotted.close()}>
+    <article class={egg.outcome.name}>
+      <header>
+        <span class="swatch"></span>
+        <hgroup>
+          <h2>"Egg {egg.id}"</h2>
+          <p>
+            {egg.outcome.label} if egg.outcome == :incubating { ", day {egg.age()}" }
+          </p>
+        </hgroup>
+        <button class="ghost icon" aria-label="Close" on.click={spotted.close()}>
+          <Icon name={icons.x}/>
+        </button>
+      </header>
+      <p class="story">{story.tell(egg, hatchery.corridor)}</p>
+      <Axes class="portrait">
+        <Layer><CorridorFill/><CorridorEdges/><Trace egg={egg}/></Layer>
+      </Axes>
+      <Facts egg={egg}/>
+    </article>
+  </dialog.Sheet>
+}
+
+view Facts(egg: Egg) {
+  <dl>
+    <dt>"Hen"</dt><dd>{egg.pen.hen}</dd>
+    <dt>"Cock"</dt><dd>{egg.pen.cock}</dd>
+    <dt>"Breeding pen"</dt><dd>"{egg.pen.number}"</dd>
+    <dt>"Stored for"</dt><dd>{egg.stored_days.with_noun("day", "days")}</dd>
+    <dt>"Set in"</dt><dd>"Week {egg.week_set}, tray {egg.tray.label()}"</dd>
+    <dt>"Weight when set"</dt><dd>"{egg.grams_at_set.with_commas()} g"</dd>
+    <dt>"Weight on day {egg.age()}"</dt><dd>"{egg.latest_grams().with_commas()} g"</dd>
+  </dl>
+}

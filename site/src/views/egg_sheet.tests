@@ -1,0 +1,45 @@
+import test_tabs { css, open_tab }
+import ../driving { all_eggs, boxes, carried_on, drag, point }
+
+with test_tabs
+
+test "a row of the list opens its egg, with its parents, weights and forecast" {
+  tab = open_tab("/")
+  egg = all_eggs()[989]
+  tab.click("Open egg 990")
+  grams = (F64(egg.grams_at_set) * (1.0 - F64(egg.curve[17]) / 10_000.0)).round()
+  expect tab.texts(css("dialog hgroup > *")) == ["Egg 990", "Incubating, day 17"]
+  expect tab.texts(css("dialog dd")) == [
+    "Cleo",
+    "Kito",
+    "3",
+    egg.stored_days.with_noun("day", "days"),
+    "Week 28, tray B4",
+    "{egg.grams_at_set.with_commas()} g",
+    "{grams.to_int_clamped(0, 9999).with_commas()} g",
+  ]
+  expect tab.attribute(css("dialog .forecast"), "points")
+    == List.filled_by(24, i => "{17 + i},{carried_on(egg, 17, 17 + i)}").join(" ")
+  tab.press("escape")
+  expect tab.count(css("dialog")) == 0
+}
+
+test "pointing at a curve names its egg, and a click opens it" {
+  tab = open_tab("/")
+  lowest = all_eggs().filter(egg => egg.curve.size > 39).min_by(egg => egg.curve[39])
+    else panic("there are finished eggs")
+  point(tab, 39.0, F64(lowest.curve[39]) / 100.0 - 0.1)
+  expect tab.has_text(css(".hovered"), "Egg {lowest.id} · {lowest.outcome.label}")
+  tab.pointer_down()
+  tab.pointer_up()
+  expect tab.texts(css("dialog h2")) == ["Egg {lowest.id}"]
+  expect tab.count(css("dialog .forecast")) == 0 and boxes(tab) == []
+}
+
+test "neither a click on a box, the end of a drag, nor a curve that's left out opens an egg" {
+  tab = open_tab("/")
+  drag(tab, (20.0, 12.0), (24.0, 8.0))
+  drag(tab, (22.0, 9.0), (22.0, 9.0))
+  drag(tab, (35.0, 10.0), (35.0, 10.0))
+  expect tab.count(css("dialog")) == 0 and tab.count(css(".hovered")) == 0
+}
