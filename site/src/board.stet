@@ -44,7 +44,7 @@ fn with_draft(take others: List<Timebox>, held: Draft) -> List<Timebox> {
 }
 
 // Every change is one step for Undo.
-pub fn choose(next: Selection) {
+fn choose(next: Selection) {
   @draft = none
   if next != @chosen { @history.record(replace(edit @chosen, next)) }
 }
@@ -84,9 +84,9 @@ pub fn toggle_place(place: Place) {
 
 pub fn toggle_spotlight(outcome: Outcome) { @spotlight = toggled(@spotlight, outcome) }
 
-pub fn clear() {
+pub fn start_over_with(next: Selection) {
   @spotlight = none
-  choose(Selection {})
+  choose(next)
 }
 
 pub fn undo_change() {

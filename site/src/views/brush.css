@@ -32,6 +32,7 @@
 }
 
 .on-right .tag { right: -2px; left: auto }
+.at-top .tag { top: 8px; bottom: auto }
 
 /* A box shows just its number until it's in use, so that several tags don't hide the curves. */
 .frame:not(:hover, :focus, :last-child) .tag span { display: none }

@@ -1,5 +1,6 @@
 // The surface on top of the curves, where boxes are drawn, moved and resized.
 import ../board
+import ../rules/egg { final_day }
 import ../rules/gesture { Grip, Handle, Point }
 import ../rules/pointing
 import ../rules/scale { across, top_loss, up }
@@ -104,7 +105,8 @@ pub view Brush() {
 view Frame(index: Size, box: Timebox) {
   <div
     class="frame"
-    class.on-right={box.first_day > 24}
+    class.on-right={box.first_day > final_day / 2}
+    class.at-top={up(box.high) > 90.0}
     role="group"
     aria-label="Box {index + 1}: {words.box(box)}"
     aria-description="Arrow keys move it, Shift and the arrows resize it, and Delete removes it."

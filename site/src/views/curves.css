@@ -1,6 +1,6 @@
 .tools { display: flex; flex-wrap: wrap; gap: 2px }
 
-.chart { height: clamp(300px, 43vh, 560px) }
+.chart { height: clamp(300px, 40vh, 560px) }
 
 .faint {
   fill: none;
@@ -27,3 +27,11 @@
 }
 
 .caption .swatch { vertical-align: -2px }
+
+.key { position: absolute; right: 4px; bottom: 6px; display: flex; align-items: center; gap: 6px }
+.key span { width: 24px; height: 12px; border-block: 1.5px dashed var(--ink); background: var(--corridor) }
+
+.questions { display: flex; flex-wrap: wrap; align-items: center; gap: 5px }
+.question { padding: 3px 10px; border: 1px solid var(--rule); border-radius: 99px; font-size: 12px }
+.question:hover { background: var(--sand) }
+.question[aria-pressed="true"] { border-color: var(--ink); background: var(--ink); color: var(--shell) }

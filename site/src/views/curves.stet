@@ -3,7 +3,9 @@ import icons { Icon }
 import ../board
 import ../hatchery
 import ../rules/egg { Egg }
+import ../rules/questions { Question }
 import ../rules/scale
+import ../rules/selection { Selection }
 import ../rules/words
 import ../spotted
 import ./brush { Brush }
@@ -11,20 +13,42 @@ import ./filters { Filters }
 import ./plot { Axes, CorridorEdges, CorridorFill, Layer, Trace }
 
 pub view CurvesPanel() {
-  <section class="panel curves" aria-label="Weight lost">
+  <section id="curves" class="panel" aria-label="Weight lost">
     <header>
       <h2>"Weight lost since setting"</h2>
+      <Questions/>
       <Tools/>
     </header>
     <Axes class="chart">
       <Layer><CorridorFill/><AllCurves/></Layer>
       <Layer><SelectedCurves/></Layer>
       <Layer><CorridorEdges/></Layer>
-      if spotted.hovered is some(id) { <Hovered egg={hatchery.egg_with_id(id)}/> }
+      <p class="note key"><span></span>"The corridor that hatched eggs followed"</p>
+      if spotted.hovered is some(id) {
+        <Hovered egg={hatchery.egg_with_id(id)}/>
+      } else if board.boxes.is_empty() {
+        <Hint/>
+      }
       <Brush/>
     </Axes>
     <Filters/>
   </section>
+}
+
+view Questions() {
+  <div class="questions" role="group" aria-label="Examples">
+    <span class="note">"Try"</span>
+    for question in Question.all {
+      example = Selection { boxes: question.boxes(hatchery.corridor) }
+      <button
+        class="plain question"
+        aria-pressed={board.boxes == example.boxes}
+        on.click={board.start_over_with(example)}
+      >
+        {question.label}
+      </button>
+    }
+  </div>
 }
 
 view Tools() {
@@ -35,7 +59,11 @@ view Tools() {
     <button class="ghost small" disabled={not board.can_redo} on.click={board.redo_change()}>
       <Icon name={icons.redo_2}/>"Redo"
     </button>
-    <button class="ghost small" disabled={not board.can_clear} on.click={board.clear()}>
+    <button
+      class="ghost small"
+      disabled={not board.can_clear}
+      on.click={board.start_over_with(Selection {})}
+    >
       <Icon name={icons.eraser}/>"Clear"
     </button>
   </div>
@@ -66,5 +94,12 @@ view Hovered(egg: Egg) {
     <b><span class="swatch"></span>" Egg {egg.id} · {egg.outcome.label}"</b>
     <span>"{egg.pen.parents()} · tray {egg.tray.label()}"</span>
     <span>"{words.percent(egg.latest_loss())} by day {egg.age()} · click for more"</span>
+  </p>
+}
+
+view Hint() {
+  <p class="caption hint">
+    <b>"Drag across the curves to draw a box."</b>
+    <span>"Each line is an egg. A box keeps those that stay inside it on all of its days."</span>
   </p>
 }

@@ -1,8 +1,11 @@
 // Everything that's known about one egg.
 import icons { Icon }
 import widgets/dialog
+import ../board
 import ../hatchery
 import ../rules/egg { Egg }
+import ../rules/questions
+import ../rules/selection { Selection }
 import ../rules/story
 import ../spotted
 import ./plot { Axes, CorridorEdges, CorridorFill, Layer, Trace }
@@ -12,6 +15,17 @@ pub view EggLink(id: Int) {
   <button class="link row-link" aria-label="Open egg {id}" on.click={spotted.open(id)}>
     "{id}"
   </button>
+}
+
+// The dialog hands the focus back as it goes, so the chart can only take it after that.
+action find_eggs_like(egg: Egg) {
+  skip if running
+
+  board.start_over_with(Selection { boxes: questions.like(egg) })
+  spotted.close()
+  await next_draw()
+  Window.focus("brush")
+  Window.scroll_into_view("curves")
 }
 
 pub view EggSheet(egg: Egg) {
@@ -34,6 +48,9 @@ pub view EggSheet(egg: Egg) {
         <Layer><CorridorFill/><CorridorEdges/><Trace egg={egg}/></Layer>
       </Axes>
       <Facts egg={egg}/>
+      <button class="primary" on.click={find_eggs_like(egg)}>
+        "See how eggs like this one did"
+      </button>
     </article>
   </dialog.Sheet>
 }

@@ -1,4 +1,4 @@
-import test_tabs { css, open_tab }
+import test_tabs { css, open_tab, wait }
 import ../driving { all_eggs, boxes, carried_on, drag, point }
 
 with test_tabs
@@ -42,4 +42,16 @@ test "neither a click on a box, the end of a drag, nor a curve that's left out o
   drag(tab, (22.0, 9.0), (22.0, 9.0))
   drag(tab, (35.0, 10.0), (35.0, 10.0))
   expect tab.count(css("dialog")) == 0 and tab.count(css(".hovered")) == 0
+}
+
+test "eggs like an open one can be selected, and the chart comes back into view" {
+  tab = open_tab("/")
+  tab.resize(1200, 600)
+  tab.click(css("[data-pen='7']"))
+  tab.click("Open egg 990")
+  tab.click("See how eggs like this one did")
+  wait(1s)
+  expect ["1", "2"].map(n => tab.value("First day of box {n}")) == ["8", "17"]
+  expect tab.count(css("dialog")) == 0 and tab.count(css(".curve[data-egg='990']")) == 1
+  expect tab.bounding_box(css("#brush")).y >= 0.0
 }

@@ -7,9 +7,9 @@ test "the corridor that's drawn and described is the middle nine tenths of the c
   tab = open_tab("/")
   eggs = all_eggs()
   edges = List.filled_by(41, day => corridor_on(eggs, day))
-  expect tab.attribute(css(".curves .corridor-edge:first-of-type"), "points")
+  expect tab.attribute(css("#curves .corridor-edge:first-of-type"), "points")
     == List.filled_by(41, day => "{day},{edges[day].0}").join(" ")
-  expect tab.attribute(css(".curves .corridor-edge:last-of-type"), "points")
+  expect tab.attribute(css("#curves .corridor-edge:last-of-type"), "points")
     == List.filled_by(41, day => "{day},{edges[day].1}").join(" ")
   expect tab.texts(css("#corridor-summary b")) == [percent(edges[40].0), percent(edges[40].1)]
 }

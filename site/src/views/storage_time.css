@@ -1,11 +1,12 @@
-.waits { display: grid; flex: 1; grid-template-columns: auto repeat(5, 1fr); min-height: 220px }
+.waits { display: grid; flex: 1; grid-template-columns: auto repeat(5, minmax(0, 1fr)); min-height: 220px }
 
 .headings, .wait {
   display: grid;
+  grid-template-columns: 100%;
   grid-template-rows: 1fr 24px 20px 20px;
   align-items: stretch;
   gap: 0;
-  padding: 4px 2px;
+  padding: 4px 0;
   line-height: 20px;
 }
 
@@ -14,6 +15,6 @@
 .headings span:last-child { grid-row: 4 }
 .headings span:first-child, .days { align-self: end }
 
-.wait { position: relative; font-size: 13px; text-align: center; white-space: nowrap }
+.wait { position: relative; font-size: 12.5px; text-align: center; white-space: nowrap }
 .wait :global(.bar) { width: 72%; margin-inline: auto }
 .days { font-weight: 600 }

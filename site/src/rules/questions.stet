@@ -1,0 +1,38 @@
+// Ready-made sets of boxes, which show a newcomer what boxes are for.
+import ./corridor { Corridor }
+import ./egg { Day, Egg }
+import ./gesture { around, between, loss_step }
+import ./scale { top_loss }
+import ./timebox { Timebox }
+
+pub table Question | label: Str {
+  too_dry          | "Lost too much"
+  too_wet          | "Lost too little"
+  on_course        | "Stayed on course"
+  went_wrong       | "Dried out later"
+}
+
+pub fn Question.boxes(self, corridor: Corridor) -> List<Timebox> {
+  too_dry = between(35, 38, around(corridor, 35, 35).high, top_loss)
+  match self {
+    :too_dry => [too_dry]
+    :too_wet => [between(35, 38, 0, around(corridor, 38, 38).low)]
+    :on_course => [10, 20, 30, 39].map(day => around(corridor, day - 1, day))
+    :went_wrong => [around(corridor, 9, 10), too_dry]
+  }
+}
+
+// Gates on an egg's own curve, which catch the eggs that have followed much the same course.
+pub fn like(egg: Egg) -> List<Timebox> {
+  // The egg itself is always among them, if it's on the chart.
+  claim if egg.curve.all(loss => loss <= top_loss) { result.all(box => box.holds(egg)) }
+
+  [gate(egg, egg.age() / 2), gate(egg, egg.age())]
+}
+
+// It lets through a twentieth of the egg's loss either way, and a little more after rounding.
+fn gate(egg: Egg, day: Day) -> Timebox {
+  (loss, slack) = (egg.curve[day], egg.curve[day] / 20)
+  low = (loss - slack) / loss_step * loss_step
+  between(day, day, low, (loss + slack).ceil_div(loss_step) * loss_step)
+}

@@ -1,0 +1,32 @@
+import test_tabs { BrowserTab, css, open_tab }
+import ../driving { all_eggs, boxes, corridor_on, percent, shows_just, stays }
+
+with test_tabs
+
+fn shown_hatch_rate(tab: BrowserTab) -> Int {
+  tab.texts(css("#hatch-rate b"))[0].replace("%", "").to_int() else panic("there's no rate")
+}
+
+test "the examples find what they're named for" {
+  tab = open_tab("/")
+  expect tab.is_visible(css(".hint"))
+  tab.click("Lost too much")
+  expect not tab.is_visible(css(".hint")) and shown_hatch_rate(tab) < 40
+  ceiling = corridor_on(all_eggs(), 35).1.ceil_div(10) * 10
+  expect shows_just(tab, all_eggs().filter(egg => stays(egg, 35, 38, ceiling, 2400)))
+
+  tab.click("Lost too little")
+  floor = corridor_on(all_eggs(), 38).0 / 10 * 10
+  expect shown_hatch_rate(tab) < 40 and boxes(tab) == ["Box 1: Days 35–38, 0.0–{percent(floor)}"]
+  tab.click("Stayed on course")
+  expect shown_hatch_rate(tab) > 80 and boxes(tab).size == 4
+  tab.click("Dried out later")
+  expect shown_hatch_rate(tab) < 60 and boxes(tab).size == 2
+}
+
+test "an example that's pressed twice is one step to undo" {
+  tab = open_tab("/")
+  tab.double_click("Lost too much")
+  tab.click("Undo")
+  expect boxes(tab) == [] and tab.is_disabled("Undo")
+}
