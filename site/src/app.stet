@@ -10,12 +10,12 @@ import ./views/brush
 import ./views/curves { CurvesPanel }
 import ./views/egg_sheet { EggSheet }
 import ./views/findings { CorridorPanel }
+import ./views/lists { EggList, Lists }
 import ./views/marks { FigureKey }
 import ./views/outcomes { OutcomesPanel }
 import ./views/pens { PensPanel }
 import ./views/storage_time { StoragePanel }
 import ./views/trays { TraysPanel }
-import ./views/watch_list { WatchList }
 
 type Shortcut = cancel | undo | redo
 
@@ -34,6 +34,7 @@ fn run(shortcut: Shortcut) {
 
 view Page() {
   var listener = shortcuts.Listener()
+  var shown_list = EggList.off_course
 
   <main on.keydown={if @listener.press(event, commands) is some(shortcut) { run(shortcut) }}>
     <header class="masthead">
@@ -43,7 +44,7 @@ view Page() {
         "An ostrich egg has to lose about 14% of its weight as water. Too much or too little harms "
         "the chick. This season is made up."
       </p>
-      <a class="button" href="#lists">
+      <a class="button" href="#lists" on.click={@shown_list = :off_course}>
         <Icon name={icons.triangle_alert}/>"{words.eggs(hatchery.warnings.size)} heading off course"
       </a>
     </header>
@@ -59,7 +60,7 @@ view Page() {
     <FigureKey/>
     <div class="bottom">
       <CorridorPanel/>
-      <section id="lists" class="panel" aria-label="Lists of eggs"><WatchList/></section>
+      <Lists shown={edit @shown_list}/>
     </div>
     if spotted.opened is some(id) { <EggSheet egg={hatchery.egg_with_id(id)}/> }
     <tooltips.Tooltips/>

@@ -1,0 +1,89 @@
+// The selected eggs, a row each.
+import browser
+import fields
+import icons { Icon }
+import extra/data_table { Query, column }
+import ../board
+import ../hatchery
+import ../rules/egg { Egg }
+import ../rules/spreadsheet
+import ../rules/words
+import ./egg_sheet { EggLink }
+
+data Row {
+  id: Int,
+  outcome: Text,
+  parents: Text,
+  stored: Int,
+  week: Int,
+  tray: Text,
+  age: Int,
+  lost: Int,
+}
+
+Row is fields.Fields
+
+fn row_for(egg: Egg) -> Row {
+  Row {
+    id: egg.id,
+    outcome: egg.outcome.label,
+    parents: egg.pen.parents(),
+    stored: egg.stored_days,
+    week: egg.week_set,
+    tray: egg.tray.label(),
+    age: egg.age(),
+    lost: egg.latest_loss(),
+  }
+}
+
+pub view SelectedList() {
+  var query = Query { page_size: 10 }
+  live rows = board.selected.map(row_for)
+  live columns = [
+    column("id", "Egg"),
+    column("outcome", "Outcome"),
+    column("parents", "Parents"),
+    column("stored", "Days stored", searchable: false),
+    column("week", "Week set", searchable: false),
+    column("tray", "Tray"),
+    column("age", "Last weighed", searchable: false),
+    column("lost", "Lost", searchable: false),
+  ]
+  live table =
+    data_table.table(@rows, row => "{row.id}", @columns, @query, on.query: @query = value)
+
+  // The file has the rows that the search has left, in the table's order.
+  fn download() {
+    eggs = @table.matching_rows().map(row => hatchery.egg_with_id(row.id))
+    Files.download(File([spreadsheet.write(eggs)], "eggs.csv"))
+  }
+
+  <div class="row">
+    <data_table.Search table={@table} label="Find an egg, a bird or a tray"/>
+    <button class="end" disabled={@table.total == 0} on.click={download()}>
+      <Icon name={icons.download}/>"Download CSV"
+    </button>
+  </div>
+  <data_table.Table
+    table={@table}
+    label="Selected eggs"
+    empty="No eggs are selected. Loosen a box, or press Clear."
+    class="in-pane"
+  >
+    view cell(row, field) {
+      match field {
+        "id" => <EggLink id={row.id}/>
+        "outcome" => <OutcomeName egg={hatchery.egg_with_id(row.id)}/>
+        "age" => "Day {row.age}"
+        "lost" => "{words.percent(row.lost)}"
+        else => "{@table.cell_text(row, field)}"
+      }
+    }
+  </data_table.Table>
+  <data_table.Footer table={@table}/>
+}
+
+view OutcomeName(egg: Egg) {
+  <span class="swatch {egg.outcome.name}" style.vertical-align="-2px"></span>
+  " {egg.outcome.label}"
+}
