@@ -1,6 +1,7 @@
 // A dashboard for an ostrich hatchery.
 import icons { Icon }
 import widgets/shortcuts { Command }
+import widgets/toasts
 import widgets/tooltips
 import ./board
 import ./hatchery
@@ -36,6 +37,11 @@ view Page() {
   var listener = shortcuts.Listener()
   var shown_list = EggList.off_course
 
+  fn show_warnings() {
+    @shown_list = :off_course
+    Window.scroll_to("lists")
+  }
+
   <main on.keydown={if @listener.press(event, commands) is some(shortcut) { run(shortcut) }}>
     <header class="masthead">
       <img src="/egg.svg" alt="" width="40" height="40"/>
@@ -44,9 +50,9 @@ view Page() {
         "An ostrich egg has to lose about 14% of its weight as water. Too much or too little harms "
         "the chick. This season is made up."
       </p>
-      <a class="button" href="#lists" on.click={@shown_list = :off_course}>
+      <button on.click={show_warnings()}>
         <Icon name={icons.triangle_alert}/>"{words.eggs(hatchery.warnings.size)} heading off course"
-      </a>
+      </button>
     </header>
     <div class="top">
       <CurvesPanel/>
@@ -64,5 +70,6 @@ view Page() {
     </div>
     if spotted.opened is some(id) { <EggSheet egg={hatchery.egg_with_id(id)}/> }
     <tooltips.Tooltips/>
+    <toasts.ToastList/>
   </main>
 }

@@ -8,7 +8,7 @@ import ./rules/timebox { Timebox }
 // A box that's being dragged. Its index is past the last box's if it's a new one.
 data Draft { index: Size, box: Timebox }
 
-var chosen = Selection {}
+pub var chosen = Selection {}
 var history = undo.History<Selection>.new()
 
 // The page follows a draft as it moves, but nothing is chosen until it's dropped.
@@ -42,6 +42,9 @@ fn with_draft(take others: List<Timebox>, held: Draft) -> List<Timebox> {
   if held.index < others.size { others[held.index] = held.box } else { others.push(held.box) }
   others
 }
+
+// The selection that the page opens with is no step for Undo.
+pub fn begin_with(first: Selection) { @chosen = first }
 
 // Every change is one step for Undo.
 fn choose(next: Selection) {

@@ -1,5 +1,6 @@
 // The main chart, with a curve for each egg.
 import icons { Icon }
+import ../address
 import ../board
 import ../hatchery
 import ../rules/egg { Egg }
@@ -65,6 +66,9 @@ view Tools() {
       on.click={board.start_over_with(Selection {})}
     >
       <Icon name={icons.eraser}/>"Clear"
+    </button>
+    <button class="ghost small" on.click={address.copy_link()}>
+      <Icon name={icons.link}/>"Copy link"
     </button>
   </div>
 }

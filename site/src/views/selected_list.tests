@@ -46,7 +46,9 @@ test "an empty selection says what to do, and has nothing to download" {
 
 test "the warning at the top leads to the eggs that are heading off course" {
   tab = open_tab("/")
+  tab.resize(1200, 700)
   tab.click("Selected eggs (1,080)")
-  tab.click(css(".masthead a"))
-  expect tab.is_visible(css("#watch-summary"))
+  tab.click(css(".masthead button"))
+  wait(1s)
+  expect 0.0 < tab.bounding_box(css("#watch-summary")).y < 300.0
 }

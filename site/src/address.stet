@@ -1,0 +1,39 @@
+// Keeps the selection in the page's address, so that it outlasts a reload and can be shared.
+import browser
+import router
+import widgets/toasts
+import ./board
+import ./rules/link
+
+task open_link {
+  if link.read(router.query("show") else "") is some(linked) {
+    board.begin_with(linked)
+  } else {
+    toasts.show("That link couldn’t be read, so every egg is selected.", kind: :warning)
+  }
+}
+
+task follow_selection {
+  restart on board.chosen
+
+  // A held arrow key makes changes faster than some browsers let an address change.
+  await sleep(300ms)
+  write_address()
+}
+
+fn write_address() {
+  word = link.write(board.chosen)
+  if word == (router.query("show") else "") { return }
+  router.replace("?show={word}")
+}
+
+pub action copy_link() {
+  skip if running
+
+  write_address()
+  if await Clipboard.write(window.location.href) {
+    toasts.show("Copied a link to this selection.", kind: :success)
+  } else {
+    toasts.show("The browser wouldn’t copy it. The link is in the address bar.", kind: :warning)
+  }
+}

@@ -1,0 +1,40 @@
+import test_tabs { css, open_tab, wait }
+import ./driving { all_eggs, boxes, shows_just, stays }
+
+with test_tabs
+
+test "a link opens with its selection, which is nothing to undo" {
+  tab = open_tab("/?show=box-20-22-90-140_pen-3")
+  expect boxes(tab) == ["Box 1: Days 20–22, 9.0–14.0%"] and tab.is_disabled("Undo")
+  expect shows_just(
+    tab,
+    all_eggs().filter(egg => egg.pen == :third and stays(egg, 20, 22, 900, 1400)),
+  )
+}
+
+test "a selection outlasts a reload, and so does clearing it" {
+  tab = open_tab("/")
+  tab.click("Stayed on course")
+  before = boxes(tab)
+  wait(1s)
+  tab.reload()
+  expect before.size == 4 and boxes(tab) == before
+  tab.click("Clear")
+  wait(1s)
+  tab.reload()
+  expect boxes(tab) == []
+}
+
+test "a link that's copied straight after a change has that change, and is a whole address" {
+  tab = open_tab("/")
+  tab.click(css("[data-tray=C1]"))
+  tab.click("Copy link")
+  copied = tab.copied() else panic("nothing was copied")
+  expect copied.starts_with("http") and copied.ends_with("/?show=tray-C-1")
+}
+
+test "a damaged link says so, and shows every egg" {
+  tab = open_tab("/?show=pen-3_box-20-22")
+  expect tab.is_visible("That link couldn’t be read, so every egg is selected.")
+  expect tab.count(css(".curve")) == 1080
+}

@@ -1,0 +1,27 @@
+import ./selection { Picks }
+
+test "any selection that can be drawn reads back the same" (
+  corners: List<(u8, u8, u8, u8)>,
+  picks: Picks,
+) {
+  boxes = corners.map(((a, b, c, d)) => gesture.between(a % 41, b % 41, Int(c) * 10, Int(d) * 10))
+  chosen = Selection { boxes, picks }
+  expect read(write(chosen)) == chosen
+}
+
+test "a damaged link isn't read at all" {
+  damage = each(
+    "box-14-10-30-60",
+    "box-10-41-30-60",
+    "box-10-14-60-30",
+    "box-10-14-30-241",
+    "box-10-14-30",
+    "box-1-2-3-99999999999999999999",
+    "pen-0",
+    "stored-",
+    "tray-C-7",
+    "incubator-D",
+    "",
+  )
+  expect read("pen-3_{damage}") is none
+}
