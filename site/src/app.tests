@@ -12,3 +12,11 @@ test "every egg has a curve, drawn from its own weighings" {
   expect tab.attribute(css(".curve[data-egg='1080']"), "points")
     == "0,0 1,{youngest[1]} 2,{youngest[2]} 3,{youngest[3]}"
 }
+
+test "the page fits a phone, a tablet and a laptop, with a box at each side of the chart" {
+  tab = open_tab("/?show=box-0-2-0-240_box-19-20-0-200_box-21-21-0-200_box-38-40-0-240")
+  for width in [360, 768, 1024, 1280] {
+    tab.resize(width, 800)
+    expect not tab.overflows_horizontally(css("html"))
+  }
+}

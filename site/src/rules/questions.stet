@@ -17,7 +17,7 @@ pub fn Question.boxes(self, corridor: Corridor) -> List<Timebox> {
   match self {
     :too_dry => [too_dry]
     :too_wet => [between(35, 38, 0, around(corridor, 38, 38).low)]
-    :on_course => [10, 20, 30, 39].map(day => around(corridor, day - 1, day))
+    :on_course => [10, 20, 30, 38].map(day => around(corridor, day - 1, day))
     :went_wrong => [around(corridor, 9, 10), too_dry]
   }
 }

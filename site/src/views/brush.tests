@@ -98,3 +98,18 @@ test "a finger draws a box, a second finger is ignored, and a canceled touch lea
   tab.cancel_touch()
   expect boxes(tab) == ["Box 1: Days 20–30, 6.0–12.0%"]
 }
+
+test "a long drag ends with the box where the pointer was let go" {
+  tab = open_tab("/")
+  tab.resize(1440, 900)
+  drag(tab, (20.0, 2.0), (22.0, 8.0))
+  (from, to) = (pixels(tab, 21.0, 5.0), pixels(tab, 21.0, 9.0))
+  point(tab, 21.0, 5.0)
+  tab.pointer_down()
+  for step in 1..=20 {
+    tab.point_at(css("#brush"), from.0, from.1 + (to.1 - from.1) * F64(step) / 20.0)
+  }
+
+  tab.pointer_up()
+  expect boxes(tab) == ["Box 1: Days 20–22, 6.0–12.0%"]
+}

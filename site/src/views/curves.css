@@ -1,6 +1,6 @@
 .tools { display: flex; flex-wrap: wrap; gap: 2px }
 
-.chart { height: clamp(300px, 40vh, 560px) }
+.chart { height: clamp(330px, 40vh, 560px) }
 
 .faint {
   fill: none;
@@ -19,7 +19,7 @@
   left: 12px;
   display: grid;
   gap: 1px;
-  max-width: min(20rem, 55%);
+  max-width: min(20rem, 60%);
   padding: 8px 12px;
   border-radius: 10px;
   background: var(--sand);
@@ -28,10 +28,22 @@
 
 .caption .swatch { vertical-align: -2px }
 
-.key { position: absolute; right: 4px; bottom: 6px; display: flex; align-items: center; gap: 6px }
-.key span { width: 24px; height: 12px; border-block: 1.5px dashed var(--ink); background: var(--corridor) }
+footer { display: flex; flex-wrap: wrap; justify-content: space-between; gap: 4px 12px }
+
+.key { display: flex; align-items: center; gap: 6px }
+
+.key span {
+  width: 24px;
+  height: 12px;
+  border-block: 1.5px dashed var(--ink);
+  background: var(--corridor);
+}
 
 .questions { display: flex; flex-wrap: wrap; align-items: center; gap: 5px }
-.question { padding: 3px 10px; border: 1px solid var(--rule); border-radius: 99px; font-size: 12px }
+.question { padding: 3px 9px; border: 1px solid var(--rule); border-radius: 2em; font-size: 12px }
 .question:hover { background: var(--sand) }
-.question[aria-pressed="true"] { border-color: var(--ink); background: var(--ink); color: var(--shell) }
+.question[aria-pressed="true"] { background: var(--ink); color: var(--shell) }
+
+@media (width < 720px) {
+  .caption { top: 4px; left: 4px; padding: 6px 8px; font-size: 12px }
+}

@@ -24,7 +24,6 @@ pub view CurvesPanel() {
       <Layer><CorridorFill/><AllCurves/></Layer>
       <Layer><SelectedCurves/></Layer>
       <Layer><CorridorEdges/></Layer>
-      <p class="note key"><span></span>"The corridor that hatched eggs followed"</p>
       if spotted.hovered is some(id) {
         <Hovered egg={hatchery.egg_with_id(id)}/>
       } else if board.boxes.is_empty() {
@@ -32,7 +31,10 @@ pub view CurvesPanel() {
       }
       <Brush/>
     </Axes>
-    <Filters/>
+    <footer>
+      <Filters/>
+      <p class="note key"><span></span>"The corridor that hatched eggs followed"</p>
+    </footer>
   </section>
 }
 
@@ -54,12 +56,13 @@ view Questions() {
 
 view Tools() {
   <div class="tools">
-    <button class="ghost small" disabled={not board.can_undo} on.click={board.undo_change()}>
-      <Icon name={icons.undo_2}/>"Undo"
-    </button>
-    <button class="ghost small" disabled={not board.can_redo} on.click={board.redo_change()}>
-      <Icon name={icons.redo_2}/>"Redo"
-    </button>
+    <Tool label="Undo" disabled={not board.can_undo} on.click={board.undo_change()}>
+      <Icon name={icons.undo_2}/>
+    </Tool>
+    <Tool label="Redo" disabled={not board.can_redo} on.click={board.redo_change()}>
+      <Icon name={icons.redo_2}/>
+    </Tool>
+    <Tool label="Copy link" on.click={address.copy_link()}><Icon name={icons.link}/></Tool>
     <button
       class="ghost small"
       disabled={not board.can_clear}
@@ -67,10 +70,11 @@ view Tools() {
     >
       <Icon name={icons.eraser}/>"Clear"
     </button>
-    <button class="ghost small" on.click={address.copy_link()}>
-      <Icon name={icons.link}/>"Copy link"
-    </button>
   </div>
+}
+
+view Tool(label: Str, children: view(), ...button) {
+  <button class="ghost small icon" aria-label={label} data-tip={label} ...>children()</button>
 }
 
 // The whole season stays faintly in sight behind the selection.

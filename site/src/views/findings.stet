@@ -17,7 +17,6 @@ const replay_day = 21
 
 pub view CorridorPanel() {
   live ending = hatchery.corridor.on(final_day)
-  live replayed = forecast.replay(hatchery.eggs, hatchery.corridor, replay_day)
 
   <section class="panel" aria-label="The corridor">
     <h2>"The corridor"</h2>
@@ -26,23 +25,39 @@ pub view CorridorPanel() {
       "hatched. By day {final_day} it runs from "
       <b>{words.percent(@ending.low)}</b>" to "<b>{words.percent(@ending.high)}</b>"."
     </p>
-    <h3>"Hatch rate by weight lost at day {final_day}"</h3>
-    <RateColumns/>
-    <dl id="endings">
-      for side in Side.all {
-        <Finding label="Ended {side.name}" eggs={hatchery.corridor.ended(side, hatchery.eggs)}/>
-      }
-    </dl>
-    <h3>"Is a warning worth heeding?"</h3>
-    <p class="note">
-      "These are the hatch rates of this season’s finished eggs, split by what the list would have "
-      "said on their day {replay_day}."
-    </p>
-    <dl id="replay">
-      <Finding label="Listed" eggs={@replayed.0}/>
-      <Finding label="Not listed" eggs={@replayed.1}/>
-    </dl>
+    <div class="parts">
+      <div>
+        <h3>"Hatch rate by weight lost at day {final_day}"</h3>
+        <RateColumns/>
+      </div>
+      <div>
+        <Endings/>
+        <Replay/>
+      </div>
+    </div>
   </section>
+}
+
+view Endings() {
+  <dl id="endings">
+    for side in Side.all {
+      <Finding label="Ended {side.name}" eggs={hatchery.corridor.ended(side, hatchery.eggs)}/>
+    }
+  </dl>
+}
+
+view Replay() {
+  live replayed = forecast.replay(hatchery.eggs, hatchery.corridor, replay_day)
+
+  <h3>"Is a warning worth heeding?"</h3>
+  <p class="note">
+    "This is how the season’s finished eggs hatched, by whether they would have been listed as "
+    "heading off course on their day {replay_day}."
+  </p>
+  <dl id="replay">
+    <Finding label="Listed" eggs={@replayed.0}/>
+    <Finding label="Not listed" eggs={@replayed.1}/>
+  </dl>
 }
 
 fn place_of(loss: Int) -> F64 { scale.length(loss - least_loss, column_width * column_count) }
@@ -69,7 +84,7 @@ view RateColumns() {
         data-tip={tip}
       >
         <b>{words.rate(rate)}</b>
-        <span style.height="{rate?.percent() else 0}px"></span>
+        <span style.height="{rate?.percent() else 0}%"></span>
         <small>"{from}%"</small>
       </div>
     }

@@ -40,11 +40,11 @@ pub view SelectedList() {
   var query = Query { page_size: 10 }
   live rows = board.selected.map(row_for)
   live columns = [
-    column("id", "Egg"),
-    column("outcome", "Outcome"),
+    column("id", "Egg", cell_class: "card-top"),
+    column("outcome", "Outcome", cell_class: "card-top"),
     column("parents", "Parents"),
-    column("stored", "Days stored", searchable: false),
-    column("week", "Week set", searchable: false),
+    column("stored", "Days stored", cell_class: "wide-only", searchable: false),
+    column("week", "Week set", cell_class: "wide-only", searchable: false),
     column("tray", "Tray"),
     column("age", "Last weighed", searchable: false),
     column("lost", "Lost", searchable: false),
@@ -59,7 +59,7 @@ pub view SelectedList() {
   }
 
   <div class="row">
-    <data_table.Search table={@table} label="Find an egg, a bird or a tray"/>
+    <data_table.Search table={@table} label="Search these eggs"/>
     <button class="end" disabled={@table.total == 0} on.click={download()}>
       <Icon name={icons.download}/>"Download CSV"
     </button>
@@ -68,7 +68,6 @@ pub view SelectedList() {
     table={@table}
     label="Selected eggs"
     empty="No eggs are selected. Loosen a box, or press Clear."
-    class="in-pane"
   >
     view cell(row, field) {
       match field {

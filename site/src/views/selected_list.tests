@@ -18,7 +18,7 @@ test "the selected eggs are listed, and can be searched and downloaded" {
   expect cells(tab, 4) == eggs[..10].map(egg => "{egg.stored_days}")
   expect cells(tab, 8) == eggs[..10].map(egg => percent(egg.curve[40]))
 
-  tab.type("Find an egg, a bird or a tray", "infertile")
+  tab.type("Search these eggs", "infertile")
   wait(1s)
   tab.click("Download CSV")
   rows = csv.rows(tab.downloads()[0].text(), ',')

@@ -1,4 +1,8 @@
-.cabinets { display: grid; grid-template-columns: repeat(auto-fit, minmax(165px, 1fr)); gap: 8px }
+.cabinets { display: grid; grid-template-columns: repeat(3, minmax(0, 1fr)); gap: 8px }
+
+@media (width < 720px) {
+  .cabinets { grid-template-columns: minmax(0, 1fr) }
+}
 
 .cabinet { padding: 3px; border: 1px solid var(--rule); border-radius: 10px }
 
@@ -15,7 +19,7 @@
 svg {
   width: 100%;
   height: auto;
-  max-height: 52px;
+  max-height: 64px;
   padding-bottom: 1px;
   border-bottom: 2px solid color-mix(in srgb, var(--ink) 25%, transparent);
 }

@@ -16,7 +16,6 @@ data Row {
   age: Int,
   lost: Int,
   expected: Int,
-  miss: Int,
   heading: Text,
   needs: Text,
 }
@@ -25,15 +24,13 @@ Row is fields.Fields
 
 fn row_for(warning: Warning) -> Row {
   egg = warning.egg
-  expected = forecast.expected_loss(egg, final_day)
   Row {
     id: egg.id,
     tray: egg.tray.label(),
     parents: egg.pen.parents(),
     age: egg.age(),
     lost: egg.latest_loss(),
-    expected,
-    miss: hatchery.corridor.on(final_day).distance_to(expected),
+    expected: forecast.expected_loss(egg, final_day),
     heading: words.heading(warning),
     needs: words.remedy(warning.ending),
   }
@@ -41,46 +38,34 @@ fn row_for(warning: Warning) -> Row {
 
 pub view WatchList() {
   var query = Query { page_size: 10 }
-  live rows = hatchery.warnings.map(row_for)
+  live ending = hatchery.corridor.on(final_day)
+  live rows = hatchery.warnings.map(row_for).sorted_by(row => -@ending.distance_to(row.expected))
   live too_young = hatchery.eggs.count(egg => not forecast.has_trend(egg))
   live columns = [
-    column("id", "Egg"),
+    column("id", "Egg", cell_class: "card-top"),
     column("tray", "Tray"),
-    column("parents", "Parents"),
-    column("age", "Day"),
-    column("lost", "Lost"),
-    column("course", "Course", has_data: false),
+    column("parents", "Parents", cell_class: "wide-only"),
+    column("age", "Day", cell_class: "wide-only"),
+    column("lost", "Lost", cell_class: "wide-only"),
+    column("course", "Course", cell_class: "card-top", has_data: false),
     column("heading", "Corridor"),
     column("expected", "By day {final_day}"),
-    column("miss", "Off by"),
     column("needs", "Needs"),
   ]
-  live table = data_table.table(
-    @rows,
-    row => "{row.id}",
-    @columns,
-    @query,
-    default_sort: "-miss",
-    on.query: @query = value,
-  )
+  live table =
+    data_table.table(@rows, row => "{row.id}", @columns, @query, on.query: @query = value)
 
   <p id="watch-summary" class="note">
     "Of {words.eggs(hatchery.tally.incubating)} incubating, these are outside the corridor, or will "
-    "be if they go on as they have for the past {trend_days} days. Your selection never hides one. "
-    "The {@too_young} that are under {trend_days} days old aren’t judged yet."
+    "be if they go on as they have for the past {trend_days} days. The worst come first, and your "
+    "selection never hides one. The {@too_young} that are under {trend_days} days old aren’t judged yet."
   </p>
-  <data_table.Table
-    table={@table}
-    label="Eggs heading off course"
-    empty="Every egg is on course."
-    class="in-pane"
-  >
+  <data_table.Table table={@table} label="Eggs heading off course" empty="Every egg is on course.">
     view cell(row, field) {
       match field {
         "id" => <EggLink id={row.id}/>
         "lost" => "{words.percent(row.lost)}"
         "expected" => "{words.percent(row.expected)}"
-        "miss" => if row.miss == 0 { "–" } else { "{words.tenths(row.miss)} pts" }
         "course" => <Course egg={hatchery.egg_with_id(row.id)}/>
         else => "{@table.cell_text(row, field)}"
       }

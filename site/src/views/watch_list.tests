@@ -34,7 +34,7 @@ test "every egg that's heading outside is listed, worst first, with where it wil
   expect cells(tab, 4) == eggs.map(egg => "{egg.curve.size - 1}")
   expect cells(tab, 5) == eggs.map(egg => percent(egg.curve[egg.curve.size - 1]))
   expect cells(tab, 8) == eggs.map(egg => percent(final_loss(egg)))
-  for i, need in cells(tab, 10) {
+  for i, need in cells(tab, 9) {
     expect (need == "Damper air") == (final_loss(eggs[i]) > high)
     expect (need == "Drier air") == (final_loss(eggs[i]) < low)
   }
@@ -59,4 +59,12 @@ test "a selection hides nothing from the list" {
   expect tab.count(css(".curve")) == 0 and before.size == 10 and cells(tab, 1) == before
   expect tab.has_text(css("#watch-summary"), "Of 216 eggs incubating")
   expect tab.has_text(css("#watch-summary"), "The 36 that are under 7 days old")
+}
+
+test "no column is cut off on a small laptop" {
+  tab = open_tab("/")
+  tab.resize(1280, 720)
+  tab.type("Rows per page", "50")
+  (panel, table) = (tab.bounding_box(css("#lists")), tab.bounding_box(css("#lists table")))
+  expect table.x + table.width <= panel.x + panel.width
 }
