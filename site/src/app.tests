@@ -20,3 +20,16 @@ test "the page fits a phone, a tablet and a laptop, with a box at each side of t
     expect not tab.overflows_horizontally(css("html"))
   }
 }
+
+test "the outcomes add up to the eggs in color, whatever is pressed" {
+  set_time_limit(120s)
+  tab = open_tab("/?show=box-20-22-90-140")
+  for _ in 0..8 {
+    tab.run_random_steps(6)
+    counts = tab.texts(css(".outcome b")).map(text => text.to_int() else panic("it isn't a count"))
+    expect tab.texts(css(".total b")) == [counts.sum().with_commas()]
+    if tab.count(css(".outcome[aria-pressed=true]")) == 0 {
+      expect tab.count(css(".curve")) == counts.sum()
+    }
+  }
+}

@@ -95,6 +95,7 @@ pub view Brush() {
     on.pointerdown={begin(event)}
     on.pointermove={follow(event)}
     on.pointerup={finish(event)}
+    on.contextmenu={cancel()}
     on.pointerleave={spotted.hover(none)}
     on.pointercancel={if @press?.pointer == event.id { cancel() }}
   >

@@ -113,3 +113,11 @@ test "a long drag ends with the box where the pointer was let go" {
   tab.pointer_up()
   expect boxes(tab) == ["Box 1: Days 20–22, 6.0–12.0%"]
 }
+
+test "a context menu ends a drag, since the browser may never report the button's release" {
+  tab = open_tab("/")
+  start_drag(tab, (20.0, 6.0), (30.0, 12.0))
+  tab.fire_event(css("#brush"), "contextmenu")
+  point(tab, 35.0, 14.0)
+  expect boxes(tab) == []
+}

@@ -24,8 +24,8 @@ pub view CurvesPanel() {
       <Layer><CorridorFill/><AllCurves/></Layer>
       <Layer><SelectedCurves/></Layer>
       <Layer><CorridorEdges/></Layer>
-      if spotted.hovered is some(id) {
-        <Hovered egg={hatchery.egg_with_id(id)}/>
+      if board.lit.first_where(egg => spotted.hovered == egg.id) is some(egg) {
+        <Hovered egg={egg}/>
       } else if board.boxes.is_empty() {
         <Hint/>
       }

@@ -1,5 +1,5 @@
-import test_tabs { css, open_tab, wait }
-import ../driving { all_eggs, boxes, carried_on, drag, point }
+import test_tabs { css, open_blank_tab, open_tab, wait }
+import ../driving { all_eggs, boxes, carried_on, drag, pixels, point }
 
 with test_tabs
 
@@ -54,4 +54,26 @@ test "eggs like an open one can be selected, and the chart comes back into view"
   expect ["1", "2"].map(n => tab.value("First day of box {n}")) == ["8", "17"]
   expect tab.count(css("dialog")) == 0 and tab.count(css(".curve[data-egg='990']")) == 1
   expect tab.bounding_box(css("#brush")).y >= 0.0
+}
+
+test "a tap on a curve opens its egg, which stays open" {
+  tab = open_blank_tab()
+  tab.add_touch_screen()
+  tab.resize(1000, 800)
+  tab.visit("/")
+  (x, y) = pixels(tab, 15.0, 5.0)
+  tab.finger_down(css("#brush"), x, y)
+  tab.finger_up()
+  wait(1s)
+  expect tab.count(css("dialog")) == 1
+}
+
+test "the curve under the pointer loses its name when a key takes it out of the selection" {
+  tab = open_tab("/")
+  tab.click("Lost too much")
+  tab.click("Clear")
+  point(tab, 30.0, 9.0)
+  expect tab.count(css(".hovered")) == 1
+  tab.press("ctrl+z")
+  expect tab.count(css(".hovered")) == 0
 }

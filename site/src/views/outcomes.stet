@@ -79,6 +79,8 @@ view Remark() {
   <p class="note remark">
     if board.boxed.is_empty() {
       "No curve stays inside for all those days. Curves climb, so try a taller or narrower box."
+    } else if board.selected.is_empty() {
+      "No egg matches all of that. Let go of a pen, a storage time or a tray."
     } else if board.spotlight is some(outcome) {
       "Only the “{outcome.label}” curves are in color. The figures still count every selected egg."
     } else if @too_young > 0 {

@@ -46,3 +46,9 @@ test "pressing an outcome colors just its curves, and changes no figure" {
   tab.click("Clear")
   expect tab.count(css(".curve")) == 1080
 }
+
+test "picks that leave no eggs say so" {
+  tab = open_tab("/?show=box-35-38-154-240_pen-7_tray-A-6")
+  expect_figures_of(tab, [])
+  expect tab.has_text(css(".remark"), "No egg matches")
+}
