@@ -1,5 +1,5 @@
 // Splits eggs among the rows of the linked charts, so that each egg is in exactly one row.
-import ./egg { Egg, Incubator, Loss, Pen, Tray, Wait, trays_per_incubator }
+import ./egg { Egg, Incubator, Pen, Tray, Wait, trays_per_incubator }
 import ./tally { Tally }
 
 fn split(eggs: [Egg], row_count: Size, row_of: fn(Egg) -> Int) -> List<Tally> {
@@ -62,11 +62,18 @@ pub fn by_tray(eggs: [Egg]) -> List<Tally> {
   split(eggs, Incubator.all.size * trays_per_incubator, egg => row_of_tray(egg.tray))
 }
 
-// Finished eggs by their final loss, in `count` ranges that are each `width` wide and start at
-// `least`. The first and last also take whatever is beyond them.
-pub fn by_final_loss(eggs: [Egg], least: Loss, width: Loss, count: Size) -> List<Tally> {
-  require width > 0 and count > 0
+// The columns of final loss run from 6% to 24%, two points at a time.
+pub const least_loss = 600
+pub const column_width = 200
+pub const column_count = 9
 
-  finished = eggs.filter(egg => egg.outcome != :incubating)
-  split(finished, count, egg => ((egg.latest_loss() - least) / width).clamp(0, count - 1))
+// The first and last columns also take whatever is beyond them.
+fn column_of(egg: Egg) -> Int {
+  ((egg.latest_loss() - least_loss) / column_width).clamp(0, column_count - 1)
+}
+
+pub fn by_final_loss(eggs: [Egg]) -> List<Tally> {
+  claim result.sum(tally => tally.set) == eggs.count(egg => egg.outcome != :incubating)
+
+  split(eggs.filter(egg => egg.outcome != :incubating), column_count, column_of)
 }

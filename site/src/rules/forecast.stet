@@ -51,6 +51,13 @@ pub fn warning_for(egg: Egg, corridor: Corridor) -> Warning? {
       }
   }
 
+  // The page's advice rests on this, and the wrong side would send a drying egg to drier air.
+  claim if result is some(warning) {
+    (warning.ending == :above) == (expected_loss(egg, final_day) > corridor.bands[final_day].high)
+      and (warning.ending == :below)
+        == (expected_loss(egg, final_day) < corridor.bands[final_day].low)
+  }
+
   if egg.outcome != :incubating or not has_trend(egg) { return none }
   ending = corridor.on(final_day).side_of(expected_loss(egg, final_day))
   for day in egg.age()..=final_day {

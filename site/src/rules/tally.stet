@@ -87,6 +87,11 @@ pub proof fn hatch_rate_is_chicks_over_fertile_eggs(eggs: [Egg]) {
   }
 }
 
+// The charts read a tally through `count`, so that has to be right for each outcome too.
+pub proof fn each_count_is_of_its_outcome(eggs: [Egg], outcome: Outcome) {
+  claim Tally.of(eggs).count(outcome) == eggs.count(egg => egg.outcome == outcome)
+}
+
 // Wherever an infertile egg is put among others, their hatch rate stays as it was.
 pub proof fn infertile_eggs_never_count(others: [Egg], egg: Egg, at: Size, together: [Egg]) {
   require egg.outcome == :infertile

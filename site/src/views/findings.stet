@@ -1,17 +1,12 @@
 // What the whole season says about the corridor, and about the warnings that come from it.
 import ../hatchery
-import ../rules/breakdown
+import ../rules/breakdown { column_count, column_width, least_loss }
 import ../rules/corridor { Side }
 import ../rules/egg { Egg, final_day }
 import ../rules/forecast
 import ../rules/scale
 import ../rules/tally { Tally, enough_eggs }
 import ../rules/words
-
-// The columns run from 6% to 24%, two points at a time.
-const least_loss = 600
-const column_width = 200
-const column_count = 9
 
 const replay_day = 21
 
@@ -64,7 +59,7 @@ fn place_of(loss: Int) -> F64 { scale.length(loss - least_loss, column_width * c
 
 view RateColumns() {
   live ending = hatchery.corridor.on(final_day)
-  live tallies = breakdown.by_final_loss(hatchery.eggs, least_loss, column_width, column_count)
+  live tallies = breakdown.by_final_loss(hatchery.eggs)
 
   <div class="rate-columns">
     <div
