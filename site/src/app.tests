@@ -1,5 +1,5 @@
 import test_tabs { css, open_tab }
-import ./rules/season
+import ./driving { all_eggs, pixels }
 
 with test_tabs
 
@@ -8,9 +8,22 @@ test "every egg has a curve, drawn from its own weighings" {
   expect tab.count(css(".curve")) == 1080
   expect tab.count(css(".curve.incubating")) == 6 * 36
 
-  youngest = season.make(1)[1079].curve
+  youngest = all_eggs()[1079].curve
   expect tab.attribute(css(".curve[data-egg='1080']"), "points")
     == "0,0 1,{youngest[1]} 2,{youngest[2]} 3,{youngest[3]}"
+}
+
+test "a curve ends where the axes say, which is where a box would catch it" {
+  tab = open_tab("/")
+  egg = all_eggs()[989]
+  (chart, line) = (tab.bounding_box(css("#brush")), tab.bounding_box(css("[data-egg='990']")))
+  (x, y) = pixels(tab, 17.0, F64(egg.curve[17]) / 100.0)
+  expect (line.x + line.width - chart.x - x).abs() < 1.0 and (line.y - chart.y - y).abs() < 1.0
+
+  level = tab.bounding_box(css(".level", text: "12%"))
+  day = tab.bounding_box(css(".day", text: "20"))
+  expect (level.y - chart.y - chart.height / 2.0).abs() < 1.5
+  expect (day.x + day.width / 2.0 - chart.x - chart.width / 2.0).abs() < 1.0
 }
 
 test "the page fits a phone, a tablet and a laptop, with a box at each side of the chart" {

@@ -37,3 +37,16 @@ test "the replay splits finished eggs by what the list would have said on day 21
     hatch_rate(finished.filter(egg => not is_listed_on(21, egg, edges))),
   ]
 }
+
+test "each column is as tall as its rate, and the corridor is shaded between its edges" {
+  tab = open_tab("/")
+  (chart, bars) = (tab.bounding_box(css(".rate-columns")), tab.bounding_boxes(css(".column span")))
+  for i, label in tab.texts(css(".column b")) {
+    rate = label.replace("%", "").to_float() else panic("every column has eggs")
+    expect (bars[i].height - chart.height * rate / 100.0).abs() < 1.5
+  }
+
+  ((low, high), shade) = (corridor_on(all_eggs(), 40), tab.bounding_box(css(".shade")))
+  expect (shade.x - chart.x - chart.width * F64(low - 600) / 1800.0).abs() < 1.0
+  expect (shade.width - chart.width * F64(high - low) / 1800.0).abs() < 1.0
+}

@@ -52,3 +52,11 @@ test "picks that leave no eggs say so" {
   expect_figures_of(tab, [])
   expect tab.has_text(css(".remark"), "No egg matches")
 }
+
+test "each outcome's bar is its share of the eggs set" {
+  tab = open_tab("/")
+  (tracks, bars) = (tab.bounding_boxes(css(".track")), tab.bounding_boxes(css(".track span")))
+  for i, count in counts(all_eggs()) {
+    expect (bars[i].width - tracks[i].width * F64(count) / 1080.0).abs() < 0.5
+  }
+}

@@ -4,16 +4,24 @@ import ../rules/egg { Egg }
 
 with test_tabs
 
+fn in_pens(eggs: [Egg]) -> List<List<Egg>> {
+  List.filled_by(9, i => eggs.filter(egg => egg.pen.number == i + 1))
+}
+
+fn in_waits(eggs: [Egg]) -> List<List<Egg>> {
+  ranges = [(0, 3), (4, 6), (7, 9), (10, 12), (13, 99)]
+  ranges.map(((least, most)) => eggs.filter(egg => least <= egg.stored_days <= most))
+}
+
 fn expect_pens_of(tab: BrowserTab, eggs: [Egg]) {
-  rows = List.filled_by(9, i => eggs.filter(egg => egg.pen.number == i + 1))
+  rows = in_pens(eggs)
   expect tab.texts(css(".pen .count")) == rows.map(row => "{row.size}")
   expect tab.texts(css(".pen .fertility b")) == rows.map(row => fertility(row))
   expect tab.texts(css(".pen .hatch-rate b")) == rows.map(row => hatch_rate(row))
 }
 
 fn expect_storage_of(tab: BrowserTab, eggs: [Egg]) {
-  ranges = [(0, 3), (4, 6), (7, 9), (10, 12), (13, 99)]
-  rows = ranges.map(((least, most)) => eggs.filter(egg => least <= egg.stored_days <= most))
+  rows = in_waits(eggs)
   expect tab.texts(css(".wait .count")) == rows.map(row => "{row.size}")
   expect tab.texts(css(".wait .hatch-rate b")) == rows.map(row => hatch_rate(row))
 }
@@ -29,13 +37,25 @@ test "pens and storage times follow the boxes" {
   expect_storage_of(tab, dry)
 }
 
-test "a pen's bar has a piece as long as each of its outcomes" {
-  tab = open_tab("/")
-  fifth = counts(all_eggs().filter(egg => egg.pen == :fifth))
-  pieces = tab.bounding_boxes(css("[data-pen='5'] .bar span")).map(piece => piece.width)
-  for i, count in fifth {
-    expect (pieces[i] - pieces.sum() * F64(count) / F64(fifth.sum())).abs() < 0.5
+// Every piece of every bar has to be on the same scale.
+fn expect_to_scale(lengths: [F64], rows: [List<Egg>]) {
+  pieces = rows.flat_map(row => counts(row))
+  expect lengths.size == pieces.size and lengths.sum() > 200.0
+  for i, count in pieces {
+    expect (lengths[i] - lengths.sum() * F64(count) / F64(pieces.sum())).abs() < 0.5
   }
+}
+
+test "each bar has a piece as long as each of its outcomes, and says what they add up to" {
+  tab = open_tab("/")
+  (pens, waits) = (in_pens(all_eggs()), in_waits(all_eggs()))
+  expect_to_scale(tab.bounding_boxes(css(".pen .bar span")).map(piece => piece.width), pens)
+  expect_to_scale(tab.bounding_boxes(css(".wait .bar span")).map(piece => piece.height), waits)
+
+  n = counts(pens[2])
+  expect tab.attribute(css("[data-pen='3']"), "data-tip")
+    == "{n.sum()} eggs set: {n[0]} hatched, {n[1]} died late, {n[2]} died early, "
+      + "{n[3]} infertile, {n[4]} incubating"
 }
 
 test "the pen with an infertile cock is marked for fertility, and not for its hatch rate" {

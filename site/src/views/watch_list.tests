@@ -68,3 +68,15 @@ test "no column is cut off on a small laptop" {
   (panel, table) = (tab.bounding_box(css("#lists")), tab.bounding_box(css("#lists table")))
   expect table.x + table.width <= panel.x + panel.width
 }
+
+test "a row's small drawing carries its egg on from today, measured from the corridor's middle" {
+  tab = open_tab("/")
+  (egg, corridor) = (all_eggs()[989], edges())
+  ahead = List.filled_by(24, i => {
+    (low, high) = corridor[17 + i]
+    "{17 + i},{carried_on(egg, 17, 17 + i) - (low + high) / 2}"
+  })
+
+  expect tab.attribute(css("tr:has([aria-label='Open egg 990']) .ahead"), "points")
+    == ahead.join(" ")
+}
