@@ -10,6 +10,6 @@ h2 { font-size: 1.7rem }
 .portrait { height: 280px }
 
 dl { display: grid; grid-template-columns: auto 1fr; gap: 0; margin: 0 }
-dt, dd { margin: 0; padding-block: 6px; border-top: 1px solid var(--rule) }
+dt, dd { margin: 0; padding-block: 6px; border-top: 1px solid var(--rule); font-size: inherit }
 dt { color: var(--muted-foreground) }
 dd { text-align: right }

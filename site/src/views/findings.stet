@@ -47,7 +47,8 @@ view Replay() {
   <h3>"Is a warning worth heeding?"</h3>
   <p class="note">
     "This is how the season’s finished eggs hatched, by whether they would have been listed as "
-    "heading off course on their day {replay_day}."
+    "heading off course on their day {replay_day}. The corridor came from the same eggs, which "
+    "flatters it a little."
   </p>
   <dl id="replay">
     <Finding label="Listed" eggs={@replayed.0}/>

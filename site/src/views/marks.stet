@@ -41,7 +41,7 @@ pub view FigureKey() {
   <p class="note">
     "Press a pen, a storage time, an incubator or a tray to narrow the selection. A rate is "
     <b class="low">"marked"</b>
-    " if it's 15 points or more below the season's, and "
+    " if it’s 15 points or more below the season’s, and "
     <b class="shaky">"faint"</b>
     " if it comes from fewer than {enough_eggs} eggs."
   </p>
