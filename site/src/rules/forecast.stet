@@ -35,9 +35,9 @@ spec fn is_outside(loss: Int, corridor: Corridor, day: Int) -> Bool {
 }
 
 spec fn is_heading_outside(egg: Egg, corridor: Corridor) -> Bool {
-  egg.outcome == :incubating
-    and has_trend(egg)
-    and any day in egg.age()..=final_day { is_outside(expected_loss(egg, day), corridor, day) }
+  egg.outcome == :incubating and egg.curve.size > 7 and any day in egg.curve.size - 1..=final_day {
+    is_outside(expected_loss(egg, day), corridor, day)
+  }
 }
 
 pub fn warning_for(egg: Egg, corridor: Corridor) -> Warning? {
