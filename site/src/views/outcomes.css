@@ -34,5 +34,5 @@ h3 small { color: var(--muted-foreground); font-size: inherit; font-weight: 400 
   border-top: 1px solid var(--ink);
 }
 
-/* It keeps room for its longest sentence, so that nothing moves during a drag. */
-.remark { min-height: 2.8em }
+/* It keeps room for its two longest sentences, so that nothing moves during a drag. */
+.remark { min-height: 5.6em }

@@ -76,17 +76,24 @@ view Remark() {
   live too_young =
     selection.count_too_young(selection.picked(hatchery.eggs, board.picks), board.boxes)
 
-  <p class="note remark">
+  <div class="note remark">
     if board.boxed.is_empty() {
-      "No curve stays inside for all those days. Curves climb, so try a taller or narrower box."
+      <p>
+        "No curve stays inside for all those days. Curves climb, so try a taller or narrower box."
+      </p>
     } else if board.selected.is_empty() {
-      "No egg matches all of that. Let go of a pen, a storage time or a tray."
+      <p>"No egg matches all of that. Let go of a pen, a storage time or a tray."</p>
     } else if board.spotlight is some(outcome) {
-      "Only the “{outcome.label}” curves are in color. The figures still count every selected egg."
-    } else if @too_young > 0 {
-      "Left out: {words.eggs(@too_young)} still incubating, too young to have passed every box."
-    } else {
-      "Press an outcome to see just its curves."
+      <p>
+        "Only the “{outcome.label}” curves are in color. The figures still count every selected egg."
+      </p>
+    } else if @too_young == 0 {
+      <p>"Press an outcome to see just its curves."</p>
     }
-  </p>
+    if @too_young > 0 {
+      <p>
+        "Left out: {words.eggs(@too_young)} still incubating, too young to have passed every box."
+      </p>
+    }
+  </div>
 }

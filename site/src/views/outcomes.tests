@@ -60,3 +60,55 @@ test "each outcome's bar is its share of the eggs set" {
     expect (bars[i].width - tracks[i].width * F64(count) / 1080.0).abs() < 0.5
   }
 }
+
+fn left_out(count: Int) -> Text {
+  "Left out: {count} eggs still incubating, too young to have passed every box."
+}
+
+test "the eggs that are too young are still counted while an outcome is pressed" {
+  tab = open_tab("/?show=box-20-22-90-140")
+  expect tab.texts(css(".remark p")) == [left_out(108)]
+  tab.click(css(".outcome.incubating"))
+  expect tab.texts(css(".remark p")) == [
+    "Only the “Incubating” curves are in color. The figures still count every selected egg.",
+    left_out(108),
+  ]
+}
+
+test "the eggs that are too young are counted when no egg is selected" {
+  tab = open_tab("/?show=box-17-18-39-52_pen-3")
+  expect tab.texts(css(".remark p"))
+    == ["No egg matches all of that. Let go of a pen, a storage time or a tray.", left_out(6)]
+
+  tab.visit("/?show=box-20-22-230-240")
+  expect tab.texts(css(".remark p")) == [
+    "No curve stays inside for all those days. Curves climb, so try a taller or narrower box.",
+    left_out(108),
+  ]
+}
+
+test "only eggs that match the picks are counted as too young" {
+  tab = open_tab("/?show=box-20-22-90-140")
+  var young = all_eggs().filter(egg => egg.week_set >= 28)
+  tab.click(css("[data-incubator=b]"))
+  young.retain(egg => egg.tray.incubator == :b)
+  expect tab.has_text(css(".remark"), left_out(young.size))
+  tab.click(css("[data-wait=short]"))
+  young.retain(egg => 4 <= egg.stored_days <= 6)
+  expect tab.has_text(css(".remark"), left_out(young.size))
+  tab.click(css("[data-pen='2']"))
+  young.retain(egg => egg.pen == :second)
+  expect tab.has_text(css(".remark"), left_out(young.size))
+
+  // None of the last three weeks' eggs is in a top tray.
+  tab.visit("/?show=box-20-22-90-140_tray-C-1")
+  expect tab.texts(css(".remark p")) == ["Press an outcome to see just its curves."]
+}
+
+test "nothing below the remark moves as it grows, which would shake the page during a drag" {
+  tab = open_tab("/")
+  tab.resize(1280, 720)
+  before = tab.bounding_box(css(".linked")).y
+  drag(tab, (20.0, 23.0), (22.0, 22.0))
+  expect tab.count(css(".remark p")) == 2 and tab.bounding_box(css(".linked")).y == before
+}
