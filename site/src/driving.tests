@@ -63,6 +63,38 @@ pub fn fertility(eggs: [Egg]) -> Text {
   share(each_outcome[..3].sum(), each_outcome[..4].sum())
 }
 
+pub fn chicks(eggs: [Egg]) -> Int { counts(eggs)[0] }
+
+pub fn fertile(eggs: [Egg]) -> Int { counts(eggs)[..3].sum() }
+
+pub fn finished(eggs: [Egg]) -> Int { counts(eggs)[..4].sum() }
+
+// What the tip on a pen, a storage time, an incubator or a tray says.
+pub fn outcomes_tip(eggs: [Egg]) -> Text {
+  if eggs.is_empty() { return "No eggs" }
+  names = ["hatched", "died late", "died early", "infertile", "incubating"]
+  var parts = List<Text>()
+  for i, count in counts(eggs) {
+    if count > 0 { parts.push("{count} {names[i]}") }
+  }
+
+  "{eggs.size.with_noun("egg", "eggs")} set: {parts.join(", ")}"
+}
+
+// A rate is faint under ten eggs, and otherwise marked if it's 15 points or more below `usual`.
+pub fn expect_emphasis(tab: BrowserTab, figure: Str, part: Int, whole: Int, usual: Int) {
+  is_low = whole >= 10 and (100.0 * F64(part) / F64(whole)).round() <= F64(usual - 15)
+  expect tab.count(css("{figure} b")) == 1
+  expect tab.count(css("{figure} b.shaky")) == Int(whole < 10)
+  expect tab.count(css("{figure} b.low")) == Int(is_low)
+}
+
+// The tip of a row in a linked chart, and how its hatch rate stands out from the season's 71%.
+pub fn expect_row_of(tab: BrowserTab, row: Str, eggs: [Egg]) {
+  expect tab.attribute(css(row), "data-tip") == outcomes_tip(eggs)
+  expect_emphasis(tab, "{row} .hatch-rate", chicks(eggs), fertile(eggs), 71)
+}
+
 // The season has 515 chicks, so the corridor leaves out 25 on each side.
 pub fn corridor_on(eggs: [Egg], day: Int) -> (Int, Int) {
   losses = eggs.filter(egg => egg.outcome == :hatched).map(egg => egg.curve[day]).sorted()

@@ -1,7 +1,15 @@
-import test_tabs { css, open_tab }
-import ../driving { all_eggs, corridor_on, hatch_rate, is_listed_on, percent }
+import test_tabs { BrowserTab, css, open_tab }
+import ../driving { all_eggs, chicks, corridor_on, fertile, hatch_rate, is_listed_on, percent }
+import ../rules/egg { Egg }
 
 with test_tabs
+
+fn expect_findings(tab: BrowserTab, list: Str, labels: [Str], groups: [List<Egg>]) {
+  expect tab.texts(css("{list} dt")) == labels.map(label => "{label}")
+  expect tab.texts(css("{list} b")) == groups.map(eggs => hatch_rate(eggs))
+  expect tab.texts(css("{list} .note"))
+    == groups.map(eggs => "{chicks(eggs)} of {fertile(eggs)} fertile")
+}
 
 test "the corridor that's drawn and described is the middle nine tenths of the chicks" {
   tab = open_tab("/")
@@ -12,30 +20,63 @@ test "the corridor that's drawn and described is the middle nine tenths of the c
   expect tab.attribute(css("#curves .corridor-edge:last-of-type"), "points")
     == List.filled_by(41, day => "{day},{edges[day].1}").join(" ")
   expect tab.texts(css("#corridor-summary b")) == [percent(edges[40].0), percent(edges[40].1)]
+  expect tab.has_text(css("#corridor-summary"), "of the 515 eggs that hatched")
 }
 
 test "hatch rates are given by final loss, and for each side of the corridor" {
   tab = open_tab("/")
   finished = all_eggs().filter(egg => egg.outcome != :incubating)
-  expect tab.texts(css(".column b"))
-    == List.filled_by(9, i => hatch_rate(finished.filter(egg => egg.curve[40] / 200 == i + 3)))
+  columns = List.filled_by(9, i => finished.filter(egg => egg.curve[40] / 200 == i + 3))
+  expect tab.texts(css(".column b")) == columns.map(eggs => hatch_rate(eggs))
+  expect tab.texts(css(".column small")) == List.filled_by(9, i => "{6 + 2 * i}%")
+  for i, eggs in columns {
+    // The shading comes before the first column.
+    column = ".column:nth-child({i + 2})"
+    tip = "{6 + 2 * i}–{8 + 2 * i}%: {chicks(eggs)} of {fertile(eggs)} hatched"
+    expect tab.attribute(css(column), "data-tip") == tip
+    expect tab.attribute(css(column), "aria-label") == tip
+    expect tab.count(css("{column}.shaky")) == Int(fertile(eggs) < 10)
+  }
 
   (low, high) = corridor_on(finished, 40)
-  expect tab.texts(css("#endings b")) == [
-    hatch_rate(finished.filter(egg => egg.curve[40] < low)),
-    hatch_rate(finished.filter(egg => low <= egg.curve[40] <= high)),
-    hatch_rate(finished.filter(egg => egg.curve[40] > high)),
-  ]
+  expect_findings(
+    tab,
+    "#endings",
+    ["Ended below", "Ended inside", "Ended above"],
+    [
+      finished.filter(egg => egg.curve[40] < low),
+      finished.filter(egg => low <= egg.curve[40] <= high),
+      finished.filter(egg => egg.curve[40] > high),
+    ],
+  )
 }
 
 test "the replay splits finished eggs by what the list would have said on day 21" {
   tab = open_tab("/")
   finished = all_eggs().filter(egg => egg.outcome != :incubating)
   edges = List.filled_by(41, day => corridor_on(finished, day))
-  expect tab.texts(css("#replay b")) == [
-    hatch_rate(finished.filter(egg => is_listed_on(21, egg, edges))),
-    hatch_rate(finished.filter(egg => not is_listed_on(21, egg, edges))),
-  ]
+  expect_findings(
+    tab,
+    "#replay",
+    ["Listed", "Not listed"],
+    [
+      finished.filter(egg => is_listed_on(21, egg, edges)),
+      finished.filter(egg => not is_listed_on(21, egg, edges)),
+    ],
+  )
+}
+
+test "no box, pick or pressed outcome changes the corridor or what's said about it" {
+  tab = open_tab("/")
+  (panel, shape) = (css("[aria-label='The corridor']"), css("#curves .corridor-fill"))
+  (said, drawn) = (tab.texts(panel), tab.attribute(shape, "points"))
+  expect said.size == 1 and drawn is not none
+  tab.click("Lost too much")
+  for target in ["[data-pen='3']", "[data-wait=fresh]", "[data-tray=C1]", ".outcome.hatched"] {
+    tab.click(css(target))
+  }
+
+  expect tab.texts(panel) == said and tab.attribute(shape, "points") == drawn
 }
 
 test "each column is as tall as its rate, and the corridor is shaded between its edges" {

@@ -1,5 +1,7 @@
 import test_tabs { BrowserTab, css, open_tab }
-import ../driving { all_eggs, counts, drag, fertility, hatch_rate, shows_just, stays }
+import ../driving {
+  all_eggs, chicks, counts, drag, fertile, fertility, finished, hatch_rate, shows_just, stays,
+}
 import ../rules/egg { Egg }
 
 with test_tabs
@@ -10,6 +12,13 @@ fn expect_figures_of(tab: BrowserTab, eggs: [Egg]) {
   expect tab.texts(css(".outcome b")) == expected.map(count => "{count}")
   expect tab.texts(css(".total b")) == [expected.sum().with_commas()]
   expect tab.texts(css(".headline b")) == [hatch_rate(eggs), fertility(eggs)]
+  (born, alive, done) = (chicks(eggs), fertile(eggs), finished(eggs))
+  expect tab.texts(css(".headline b + small")) == [
+    if alive == 0 { "no fertile eggs" } else { "{born} of {alive} fertile" },
+    if done == 0 { "no finished eggs" } else { "{alive} of {done} finished" },
+  ]
+  expect tab.texts(css(".outcome .swatch + span"))
+    == ["Hatched", "Died late", "Died early", "Infertile", "Incubating"]
   expect tab.texts(css(".headline small:last-child"))
     == ["Whole season {hatch_rate(all_eggs())}", "Whole season {fertility(all_eggs())}"]
 }

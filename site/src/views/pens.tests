@@ -1,5 +1,8 @@
 import test_tabs { BrowserTab, css, open_tab }
-import ../driving { all_eggs, counts, drag, fertility, hatch_rate, shows_just, stays }
+import ../driving {
+  all_eggs, chicks, counts, drag, expect_emphasis, expect_row_of, fertile, fertility, finished,
+  hatch_rate, outcomes_tip, shows_just, stays,
+}
 import ../rules/egg { Egg }
 
 with test_tabs
@@ -18,12 +21,22 @@ fn expect_pens_of(tab: BrowserTab, eggs: [Egg]) {
   expect tab.texts(css(".pen .count")) == rows.map(row => "{row.size}")
   expect tab.texts(css(".pen .fertility b")) == rows.map(row => fertility(row))
   expect tab.texts(css(".pen .hatch-rate b")) == rows.map(row => hatch_rate(row))
+  for i, row in rows {
+    pen = "[data-pen='{i + 1}']"
+    expect_row_of(tab, pen, row)
+    expect_emphasis(tab, "{pen} .fertility", fertile(row), finished(row), 84)
+    expect tab.attribute(css("{pen} .bar"), "aria-label") == outcomes_tip(row)
+  }
 }
 
 fn expect_storage_of(tab: BrowserTab, eggs: [Egg]) {
   rows = in_waits(eggs)
   expect tab.texts(css(".wait .count")) == rows.map(row => "{row.size}")
   expect tab.texts(css(".wait .hatch-rate b")) == rows.map(row => hatch_rate(row))
+  expect tab.texts(css(".wait .days")) == ["0–3", "4–6", "7–9", "10–12", "13+"].map(n => "{n} days")
+  for i, name in ["fresh", "short", "medium", "long", "stale"] {
+    expect_row_of(tab, "[data-wait={name}]", rows[i])
+  }
 }
 
 test "pens and storage times follow the boxes" {
@@ -77,4 +90,23 @@ test "a pick narrows the other charts but not its own, and a second press lets i
   expect shows_just(tab, third)
   tab.click("Undo")
   expect tab.attribute(css("[data-wait=stale]"), "aria-pressed") == "true"
+}
+
+test "a rate is faint by the number of eggs that it comes from, and not by how many hatched" {
+  tab = open_tab("/?show=box-17-18-40-53")
+  eggs = all_eggs().filter(egg => stays(egg, 17, 18, 400, 530))
+  expect_pens_of(tab, eggs)
+  expect_storage_of(tab, eggs)
+
+  // The box was chosen to leave pens on each side of the limit.
+  rows = in_pens(eggs)
+  expect rows.any(row => fertile(row) == 10 and chicks(row) < 10)
+  expect rows.any(row => fertile(row) == 9 and row.size >= 10)
+}
+
+test "a picked tray narrows the pens and the storage times" {
+  tab = open_tab("/?show=tray-B-3")
+  eggs = all_eggs().filter(egg => egg.tray.incubator == :b and egg.tray.shelf == 3)
+  expect_pens_of(tab, eggs)
+  expect_storage_of(tab, eggs)
 }

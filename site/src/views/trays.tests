@@ -1,5 +1,5 @@
 import test_tabs { BrowserTab, css, open_tab }
-import ../driving { all_eggs, counts, drag, hatch_rate, shows_just, stays }
+import ../driving { all_eggs, counts, drag, expect_row_of, hatch_rate, shows_just, stays }
 import ../rules/egg { Egg }
 
 with test_tabs
@@ -16,6 +16,11 @@ fn expect_trays_of(tab: BrowserTab, eggs: [Egg]) {
   expect tab.texts(css(".tray small")) == trays.map(own => score(own))
   expect tab.count(css("ellipse.counted")) == eggs.size
   expect tab.count(css("[data-tray=C1] .counted.died_late")) == counts(trays[12])[1]
+
+  for i, name in ["a", "b", "c"] { expect_row_of(tab, "[data-incubator={name}]", cabinets[i]) }
+  for i, own in trays {
+    expect_row_of(tab, "[data-tray={["A", "B", "C"][i / 6]}{i % 6 + 1}]", own)
+  }
 }
 
 test "incubators and trays are scored on the fertile eggs in the boxes" {
@@ -44,4 +49,17 @@ test "an incubator or one of its trays can be picked" {
   expect_trays_of(tab, all_eggs())
   tab.click(css("[data-tray=C1]"))
   expect tab.count(css(".curve")) == 1080
+}
+
+test "a picked storage time narrows the trays, and each egg is lit in its own place" {
+  tab = open_tab("/?show=stored-stale")
+  expect_trays_of(tab, all_eggs().filter(egg => egg.stored_days >= 13))
+
+  // A tray is loaded every sixth week, with a row of twelve eggs.
+  for i, egg in all_eggs().filter(egg => egg.tray.incubator == :b and egg.tray.shelf == 4) {
+    (x, y) = (10 * (i % 12) + 5, 8 * (egg.week_set / 6) + 4)
+    cell = "[data-tray=B4] ellipse.{egg.outcome.name}[cx='{x}'][cy='{y}']"
+    expect tab.count(css(cell)) == 1
+    expect tab.count(css("{cell}.counted")) == Int(egg.stored_days >= 13)
+  }
 }
