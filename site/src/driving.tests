@@ -106,12 +106,31 @@ pub fn carried_on(egg: Egg, today: Int, day: Int) -> Int {
   egg.curve[today] + (egg.curve[today] - egg.curve[today - 7]) * (day - today) / 7
 }
 
-pub fn is_listed_on(today: Int, egg: Egg, edges: [(Int, Int)]) -> Bool {
+pub fn first_day_outside(today: Int, egg: Egg, edges: [(Int, Int)]) -> Int? {
   for day in today..=40 {
-    if not (edges[day].0 <= carried_on(egg, today, day) <= edges[day].1) { return true }
+    if not (edges[day].0 <= carried_on(egg, today, day) <= edges[day].1) { return day }
   }
 
-  false
+  none
+}
+
+pub fn is_listed_on(today: Int, egg: Egg, edges: [(Int, Int)]) -> Bool {
+  first_day_outside(today, egg, edges) is not none
+}
+
+pub fn parents(egg: Egg) -> Text {
+  pairs = [
+    "Amara & Bongo", "Bella & Duke", "Cleo & Kito", "Dot & Major", "Elsa & Rafi", "Fern & Otto",
+    "Gigi & Tau", "Hazel & Zulu", "Imara & Pip",
+  ]
+  pairs[Int(egg.pen)]
+}
+
+pub fn tray_name(egg: Egg) -> Text { "{egg.tray.incubator.name.upper_ascii()}{egg.tray.shelf}" }
+
+// One column of the list that's showing, counted from 1.
+pub fn cells(tab: BrowserTab, column: Int) -> List<Text> {
+  tab.texts(css("#lists tbody td:nth-child({column})"))
 }
 
 // Rounding comes first, since a tie such as 17.65 has no exact float.

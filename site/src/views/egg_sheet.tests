@@ -1,5 +1,7 @@
 import test_tabs { css, open_blank_tab, open_tab, wait }
-import ../driving { all_eggs, boxes, carried_on, drag, pixels, point }
+import ../driving {
+  all_eggs, boxes, carried_on, corridor_on, drag, parents, percent, pixels, point, tray_name,
+}
 
 with test_tabs
 
@@ -20,6 +22,13 @@ test "a row of the list opens its egg, with its parents, weights and forecast" {
   ]
   expect tab.attribute(css("dialog .forecast"), "points")
     == List.filled_by(24, i => "{17 + i},{carried_on(egg, 17, 17 + i)}").join(" ")
+  expect tab.attribute(css("dialog .trace"), "points")
+    == List.filled_by(18, day => "{day},{egg.curve[day]}").join(" ")
+  expect egg.curve[17] > corridor_on(all_eggs(), 17).1
+  expect tab.texts(css("dialog .story")) == [
+    "It’s above the corridor now. At this past week’s pace it will have lost "
+      + "{percent(carried_on(egg, 17, 40))} by day 40. Damper air would slow its loss.",
+  ]
   tab.press("escape")
   expect tab.count(css("dialog")) == 0
 }
@@ -30,6 +39,10 @@ test "pointing at a curve names its egg, and a click opens it" {
     else panic("there are finished eggs")
   point(tab, 39.0, F64(lowest.curve[39]) / 100.0 - 0.1)
   expect tab.has_text(css(".hovered"), "Egg {lowest.id} · {lowest.outcome.label}")
+  expect tab.texts(css(".hovered > span")) == [
+    "{parents(lowest)} · tray {tray_name(lowest)}",
+    "{percent(lowest.curve[40])} by day 40 · click for more",
+  ]
   tab.pointer_down()
   tab.pointer_up()
   expect tab.texts(css("dialog h2")) == ["Egg {lowest.id}"]

@@ -1,7 +1,7 @@
 import test_tabs { BrowserTab, css, open_tab }
 import ../driving {
   all_eggs, chicks, counts, drag, expect_emphasis, expect_row_of, fertile, fertility, finished,
-  hatch_rate, outcomes_tip, shows_just, stays,
+  hatch_rate, outcomes_tip, parents, shows_just, stays,
 }
 import ../rules/egg { Egg }
 
@@ -18,6 +18,8 @@ fn in_waits(eggs: [Egg]) -> List<List<Egg>> {
 
 fn expect_pens_of(tab: BrowserTab, eggs: [Egg]) {
   rows = in_pens(eggs)
+  expect tab.texts(css(".pen .parents"))
+    == in_pens(all_eggs()).map(row => "{Int(row[0].pen) + 1} {parents(row[0])}")
   expect tab.texts(css(".pen .count")) == rows.map(row => "{row.size}")
   expect tab.texts(css(".pen .fertility b")) == rows.map(row => fertility(row))
   expect tab.texts(css(".pen .hatch-rate b")) == rows.map(row => hatch_rate(row))

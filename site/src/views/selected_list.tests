@@ -1,12 +1,9 @@
 import csv
-import test_tabs { BrowserTab, css, open_tab, wait }
-import ../driving { all_eggs, percent }
+import test_tabs { css, open_tab, wait }
+import ../driving { all_eggs, cells, parents, percent, stays, tray_name }
+import ../rules/egg { Egg }
 
 with test_tabs
-
-fn cells(tab: BrowserTab, column: Int) -> List<Text> {
-  tab.texts(css("#lists tbody td:nth-child({column})"))
-}
 
 test "the selected eggs are listed, and can be searched and downloaded" {
   tab = open_tab("/")
@@ -51,4 +48,50 @@ test "the warning at the top leads to the eggs that are heading off course" {
   tab.click(css(".masthead button"))
   wait(1s)
   expect 0.0 < tab.bounding_box(css("#watch-summary")).y < 300.0
+}
+
+// These are of every outcome, and the incubating ones aren't all the same age.
+const mixed = "/?show=box-9-10-25-50_stored-long_incubator-B"
+
+fn mixed_eggs() -> List<Egg> {
+  all_eggs().filter(egg => {
+    stays(egg, 9, 10, 250, 500) and 10 <= egg.stored_days <= 12 and egg.tray.incubator == :b
+  })
+}
+
+test "every column of the list is its own egg's" {
+  (tab, eggs) = (open_tab(mixed), mixed_eggs())
+  tab.click("Selected eggs ({eggs.size})")
+  tab.type("Rows per page", "50")
+  expect tab.texts(css("#lists th"))
+    == ["Egg", "Outcome", "Parents", "Days stored", "Week set", "Tray", "Last weighed", "Lost"]
+  expect cells(tab, 1) == eggs.map(egg => "{egg.id}")
+  expect cells(tab, 2) == eggs.map(egg => "{egg.outcome.label}")
+  expect cells(tab, 3) == eggs.map(egg => parents(egg))
+  expect cells(tab, 4) == eggs.map(egg => "{egg.stored_days}")
+  expect cells(tab, 5) == eggs.map(egg => "{egg.week_set}")
+  expect cells(tab, 6) == eggs.map(egg => tray_name(egg))
+  expect cells(tab, 7) == eggs.map(egg => "Day {egg.curve.size - 1}")
+  expect cells(tab, 8) == eggs.map(egg => percent(egg.curve[egg.curve.size - 1]))
+  expect Set.of(cells(tab, 2)).size == 5 and Set.of(cells(tab, 7)).size > 2
+}
+
+test "the file has every selected egg's own record, even while an outcome is pressed" {
+  (tab, eggs) = (open_tab(mixed), mixed_eggs())
+  tab.click(css(".outcome.hatched"))
+  tab.click("Selected eggs ({eggs.size})")
+  tab.click("Download CSV")
+  rows = csv.rows(tab.downloads()[0].text(), ',')
+  expect rows.size == eggs.size + 1
+  expect rows[0][..9].join(",")
+    == "Egg,Outcome,Pen,Hen,Cock,Days stored,Week set,Tray,Grams when set"
+  expect rows[0][9..] == List.filled_by(41, day => "% lost by day {day}")
+  for i, egg in eggs {
+    expect rows[i + 1][..9].join(",")
+      == "{egg.id},{egg.outcome.label},{Int(egg.pen) + 1},{parents(egg).replace(" & ", ",")},"
+        + "{egg.stored_days},{egg.week_set},{tray_name(egg)},{egg.grams_at_set}"
+    expect rows[i + 1][9..] == List.filled_by(41, day => {
+      if egg.curve.get(day) is some(loss) { (F64(loss) / 100.0).to_fixed(2) } else { "" }
+    })
+  }
 }

@@ -1,5 +1,7 @@
-import test_tabs { BrowserTab, css, open_tab }
-import ../driving { all_eggs, carried_on, corridor_on, drag, is_listed_on, percent }
+import test_tabs { css, open_tab }
+import ../driving {
+  all_eggs, carried_on, cells, corridor_on, drag, first_day_outside, is_listed_on, parents, percent,
+}
 import ../rules/egg { Egg }
 
 with test_tabs
@@ -20,17 +22,17 @@ fn off_course() -> List<Egg> {
   listed.sorted_by(egg => min(0, min(final_loss(egg) - low, high - final_loss(egg))))
 }
 
-fn cells(tab: BrowserTab, column: Int) -> List<Text> {
-  tab.texts(css("#lists tbody td:nth-child({column})"))
-}
-
 test "every egg that's heading outside is listed, worst first, with where it will end" {
   tab = open_tab("/")
   tab.type("Rows per page", "50")
   (eggs, (low, high)) = (off_course(), edges()[40])
   expect tab.is_visible("{eggs.size} eggs heading off course")
+  expect tab.is_visible("Heading off course ({eggs.size})")
+  expect tab.texts(css("#lists th"))
+    == ["Egg", "Tray", "Parents", "Day", "Lost", "Course", "Corridor", "By day 40", "Needs"]
   expect cells(tab, 1) == eggs.map(egg => "{egg.id}")
   expect cells(tab, 2) == eggs.map(egg => "{egg.tray.incubator.letter}{egg.tray.shelf}")
+  expect cells(tab, 3) == eggs.map(egg => parents(egg))
   expect cells(tab, 4) == eggs.map(egg => "{egg.curve.size - 1}")
   expect cells(tab, 5) == eggs.map(egg => percent(egg.curve[egg.curve.size - 1]))
   expect cells(tab, 8) == eggs.map(egg => percent(final_loss(egg)))
@@ -40,7 +42,7 @@ test "every egg that's heading outside is listed, worst first, with where it wil
   }
 }
 
-test "the list says which eggs are outside already, and which have yet to leave" {
+test "the list says which eggs are outside already, and on which day the others will leave" {
   tab = open_tab("/")
   tab.type("Rows per page", "50")
   (corridor, headings) = (edges(), cells(tab, 7))
@@ -49,6 +51,10 @@ test "the list says which eggs are outside already, and which have yet to leave"
     today = egg.curve.size - 1
     expect (headings[i] == "Above now") == (egg.curve[today] > corridor[today].1)
     expect (headings[i] == "Below now") == (egg.curve[today] < corridor[today].0)
+
+    day = first_day_outside(today, egg, corridor) else panic("it's off course")
+    side = if carried_on(egg, today, day) > corridor[day].1 { "Above" } else { "Below" }
+    expect headings[i] == if day == today { "{side} now" } else { "{side} from day {day}" }
   }
 }
 
@@ -59,6 +65,12 @@ test "a selection hides nothing from the list" {
   expect tab.count(css(".curve")) == 0 and before.size == 10 and cells(tab, 1) == before
   expect tab.has_text(css("#watch-summary"), "Of 216 eggs incubating")
   expect tab.has_text(css("#watch-summary"), "The 36 that are under 7 days old")
+
+  for target in ["[data-pen='1']", "[data-wait=stale]", "[data-tray=A2]", ".outcome.hatched"] {
+    tab.click(css(target))
+  }
+
+  expect cells(tab, 1) == before and tab.is_visible("{off_course().size} eggs heading off course")
 }
 
 test "no column is cut off on a small laptop" {
@@ -79,4 +91,11 @@ test "a row's small drawing carries its egg on from today, measured from the cor
 
   expect tab.attribute(css("tr:has([aria-label='Open egg 990']) .ahead"), "points")
     == ahead.join(" ")
+
+  so_far = List.filled_by(18, day => {
+    "{day},{egg.curve[day] - (corridor[day].0 + corridor[day].1) / 2}"
+  })
+
+  expect tab.attribute(css("tr:has([aria-label='Open egg 990']) polyline:not(.ahead)"), "points")
+    == so_far.join(" ")
 }
