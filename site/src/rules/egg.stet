@@ -79,7 +79,11 @@ pub data Egg {
 // The day of the latest weighing.
 pub fn Egg.age(self) -> Day { @curve.size - 1 }
 
-pub fn Egg.latest_loss(self) -> Loss { @curve[@age()] }
+pub fn Egg.latest_loss(self) -> Loss {
+  claim result == @curve.last()
+
+  @curve[@age()]
+}
 
 pub fn Egg.latest_grams(self) -> Int {
   (@grams_at_set * (10_000 - @latest_loss()) + 5_000) / 10_000

@@ -5,7 +5,11 @@ import ./egg { Day, Egg, final_day }
 // A younger egg isn't judged, since a few days' weighings say little about the next five weeks.
 pub const trend_days = 7
 
-pub fn has_trend(egg: Egg) -> Bool { egg.age() >= trend_days }
+pub fn has_trend(egg: Egg) -> Bool {
+  claim result == (egg.curve.size > 7)
+
+  egg.age() >= trend_days
+}
 
 pub fn loss_in_past_week(egg: Egg) -> Int {
   require has_trend(egg)
@@ -16,12 +20,21 @@ pub fn loss_in_past_week(egg: Egg) -> Int {
 pub fn expected_loss(egg: Egg, day: Day) -> Int {
   require has_trend(egg) and day >= egg.age()
 
+  // It carries on the straight line from the weighing a week ago through today's, rounded toward
+  // today's by less than a hundredth of a percent. The shortfall is in sevenths, to keep it whole.
+  spec today = egg.curve.size - 1
+  spec week = egg.curve[today] - egg.curve[today - 7]
+  spec shortfall = 7 * egg.curve[today] + week * (day - today) - 7 * result
+  claim if week >= 0 { 0 <= shortfall < 7 } else { -7 < shortfall <= 0 }
+
   egg.latest_loss() + loss_in_past_week(egg) * (day - egg.age()) / trend_days
 }
 
 // The expected loss on each day from today on.
 pub fn course(egg: Egg) -> List<Int> {
   require has_trend(egg)
+  claim result.size == 42 - egg.curve.size and result[0] == egg.curve[egg.curve.size - 1]
+  claim every ahead, loss in result { loss == expected_loss(egg, egg.curve.size - 1 + ahead) }
 
   List.filled_by(final_day + 1 - egg.age(), ahead => expected_loss(egg, egg.age() + ahead))
 }
@@ -51,6 +64,12 @@ pub fn warning_for(egg: Egg, corridor: Corridor) -> Warning? {
       }
   }
 
+  claim if result is some(warning) {
+    spec band = corridor.bands[warning.day]
+    warning.side
+      == if expected_loss(egg, warning.day) > band.high { Side.above } else { Side.below }
+  }
+
   // The page's advice rests on this, and the wrong side would send a drying egg to drier air.
   claim if result is some(warning) {
     (warning.ending == :above) == (expected_loss(egg, final_day) > corridor.bands[final_day].high)
@@ -70,6 +89,7 @@ pub fn warning_for(egg: Egg, corridor: Corridor) -> Warning? {
 
 pub fn warnings(eggs: [Egg], corridor: Corridor) -> List<Warning> {
   claim result.map(warning => warning.egg) == eggs.filter(egg => is_heading_outside(egg, corridor))
+  claim every warning in result { warning_for(warning.egg, corridor) == warning }
 
   eggs.filter_map(egg => warning_for(egg, corridor))
 }
@@ -81,13 +101,52 @@ pub proof fn an_egg_that_is_outside_today_is_listed(egg: Egg, corridor: Corridor
   claim warning_for(egg, corridor)?.day == egg.age()
 }
 
+// An egg that keeps to one pace is forecast exactly where that pace takes it.
+pub proof fn a_steady_egg_is_forecast_exactly(egg: Egg, pace: Int, day: Day) {
+  require egg.curve.size > 7 and day >= egg.curve.size - 1
+  require every past, loss in egg.curve { loss == pace * past }
+  claim expected_loss(egg, day) == pace * day
+}
+
+// The advice never makes things worse. An egg that's past the corridor's last ceiling, and hasn't
+// put on weight this week, is always listed and always sent to damper air.
+pub proof fn an_egg_that_has_lost_too_much_gets_damper_air(egg: Egg, corridor: Corridor) {
+  spec today = egg.curve.size - 1
+
+  require egg.outcome == :incubating and today >= 7 and egg.curve[today] >= egg.curve[today - 7]
+  require egg.curve[today] > corridor.bands[40].high
+
+  claim warning_for(egg, corridor)?.ending == Side.above
+}
+
+// This reads no weighing after `today`, so a replay can't gain from hindsight.
+spec fn was_heading_outside(egg: Egg, corridor: Corridor, today: Int) -> Bool {
+  7 <= today < egg.curve.size and any day in today..=final_day {
+    is_outside(
+      egg.curve[today] + (egg.curve[today] - egg.curve[today - 7]) * (day - today) / 7,
+      corridor,
+      day,
+    )
+  }
+}
+
 // The finished eggs that would have been warned about on `day`, and those that wouldn't. Their
 // hatch rates show how much a warning is worth.
 pub fn replay(eggs: [Egg], corridor: Corridor, day: Day) -> (List<Egg>, List<Egg>) {
+  spec judged = eggs.filter(egg => egg.outcome != :incubating and day < egg.curve.size)
+  claim result.0 == judged.filter(egg => was_heading_outside(egg, corridor, day))
+  claim result.1 == judged.filter(egg => not was_heading_outside(egg, corridor, day))
+
   var warned = List<Egg>(), passed = List<Egg>()
-  for egg in eggs {
+  for at, egg in eggs {
+    spec done = eggs[..at].filter(other => other.outcome != :incubating and day < other.curve.size)
+
+    invariant warned == done.filter(other => was_heading_outside(other, corridor, day))
+    invariant passed == done.filter(other => not was_heading_outside(other, corridor, day))
+
     if egg.outcome == :incubating or egg.age() < day { continue }
     as_it_was = Egg { ..egg, curve: egg.curve[..day + 1], outcome: :incubating }
+    prove is_heading_outside(as_it_was, corridor) == was_heading_outside(egg, corridor, day)
     if warning_for(as_it_was, corridor) is none { passed.push(egg) } else { warned.push(egg) }
   }
 
