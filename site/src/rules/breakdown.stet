@@ -72,8 +72,19 @@ fn column_of(egg: Egg) -> Int {
   ((egg.latest_loss() - least_loss) / column_width).clamp(0, column_count - 1)
 }
 
+spec fn is_in_column(loss: Int, column: Int) -> Bool {
+  (column == 0 or loss >= 600 + 200 * column) and (column == 8 or loss < 800 + 200 * column)
+}
+
 pub fn by_final_loss(eggs: [Egg]) -> List<Tally> {
   claim result.sum(tally => tally.set) == eggs.count(egg => egg.outcome != :incubating)
+  claim every column in 0..9 {
+    result[column] == Tally.of(
+      eggs
+        .filter(egg => egg.outcome != :incubating)
+        .filter(egg => is_in_column(egg.latest_loss(), column))
+    )
+  }
 
   split(eggs.filter(egg => egg.outcome != :incubating), column_count, column_of)
 }

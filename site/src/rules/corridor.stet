@@ -40,6 +40,7 @@ pub type Corridor { pub readonly bands: List<Band>, pub readonly chick_count: Si
 pub fn Corridor.find(eggs: [Egg]) -> Corridor? {
   spec hatched = eggs.filter(egg => egg.outcome == :hatched and egg.curve.size > final_day)
   claim (result is none) == hatched.is_empty()
+  claim if result is some(corridor) { corridor.chick_count == hatched.size }
   claim if result is some(corridor) {
     every day in 0..=final_day {
       is_middle_of(corridor.bands[day], hatched.map(egg => egg.curve[day]))
@@ -65,6 +66,15 @@ pub fn Corridor.on(self, day: Day) -> Band { @bands[day] }
 
 // The finished eggs that ended on this side of the corridor.
 pub fn Corridor.ended(self, side: Side, eggs: [Egg]) -> List<Egg> {
+  spec last = @bands[final_day]
+  claim result == eggs.filter(
+    egg => egg.outcome != :incubating and match side {
+      :below => egg.latest_loss() < last.low
+      :inside => last.low <= egg.latest_loss() <= last.high
+      :above => egg.latest_loss() > last.high
+    }
+  )
+
   band = @on(final_day)
   eggs.filter(egg => egg.outcome != :incubating and band.side_of(egg.latest_loss()) == side)
 }

@@ -89,4 +89,15 @@ pub fn Egg.latest_grams(self) -> Int {
   (@grams_at_set * (10_000 - @latest_loss()) + 5_000) / 10_000
 }
 
-pub fn Egg.wait(self) -> Wait { wait_for(@stored_days) }
+pub fn Egg.wait(self) -> Wait {
+  // Each wait is the days that its label says.
+  claim match result {
+    :fresh => @stored_days <= 3
+    :short => 4 <= @stored_days <= 6
+    :medium => 7 <= @stored_days <= 9
+    :long => 10 <= @stored_days <= 12
+    :stale => @stored_days >= 13
+  }
+
+  wait_for(@stored_days)
+}

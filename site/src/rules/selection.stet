@@ -66,12 +66,28 @@ pub proof fn selected_eggs_are_in_every_box(eggs: [Egg], selection: Selection) {
   claim every egg in selected { stays_within_all(egg, selection.boxes) }
 }
 
+spec fn was_weighed_outside(egg: Egg, boxes: [Timebox]) -> Bool {
+  any box in boxes {
+    any day in box.first_day..=box.last_day {
+      day < egg.curve.size and (egg.curve[day] < box.low or egg.curve[day] > box.high)
+    }
+  }
+}
+
 // The eggs that are left out only because they're too young: they've kept to every box so far, but
 // haven't reached the end of one.
 pub fn count_too_young(eggs: [Egg], boxes: [Timebox]) -> Size {
+  claim result
+    == eggs.count(egg => not stays_within_all(egg, boxes) and not was_weighed_outside(egg, boxes))
+
   eggs.count(egg => {
     boxes.any(box => egg.age() < box.last_day) and boxes.all(box => has_kept_to(egg, box))
   })
+}
+
+// An egg that has been weighed to the end is never put down as too young.
+pub proof fn no_finished_egg_is_too_young(eggs: [Egg], boxes: [Timebox]) {
+  claim count_too_young(eggs, boxes) <= eggs.count(egg => egg.curve.size <= 40)
 }
 
 fn has_kept_to(egg: Egg, box: Timebox) -> Bool {

@@ -5,7 +5,12 @@ import ./egg { Egg, Outcome }
 pub data Rate { part: Int, whole: Int } where 0 <= part <= whole and whole > 0
 
 // Rounds to the nearest percent, and a half goes up.
-pub fn Rate.percent(self) -> Int { (200 * @part + @whole) / (2 * @whole) }
+pub fn Rate.percent(self) -> Int {
+  claim -@whole < 2 * (result * @whole - 100 * @part) <= @whole
+  claim 0 <= result <= 100
+
+  (200 * @part + @whole) / (2 * @whole)
+}
 
 // A rate from fewer eggs than this is too shaky to point at.
 pub const enough_eggs = 10
@@ -84,6 +89,16 @@ pub proof fn hatch_rate_is_chicks_over_fertile_eggs(eggs: [Egg]) {
   claim match Tally.of(eggs).hatch_rate() {
     some(rate) => rate.part == chicks and rate.whole == chicks + early + late
     none => chicks + early + late == 0
+  }
+}
+
+pub proof fn fertility_is_fertile_over_finished_eggs(eggs: [Egg]) {
+  spec finished = eggs.count(egg => egg.outcome != :incubating)
+  spec fertile = finished - eggs.count(egg => egg.outcome == :infertile)
+  claim Tally.of(eggs).fertile() == fertile
+  claim match Tally.of(eggs).fertility() {
+    some(rate) => rate.part == fertile and rate.whole == finished
+    none => finished == 0
   }
 }
 
