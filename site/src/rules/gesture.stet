@@ -22,8 +22,17 @@ fn nearest_step(loss: F64) -> Int {
   loss_step * (loss / F64(loss_step)).round().to_int_clamped(-steps, steps)
 }
 
+// A day or a loss that's past an end of its axis is taken to be at that end.
+spec fn on_axis(value: Int, end: Int) -> Int {
+  if value < 0 { 0 } else if value > end { end } else { value }
+}
+
 // The box between two corners, which may come in any order and are kept on the chart.
 pub fn between(day: Int, other_day: Int, loss: Int, other_loss: Int) -> Timebox {
+  spec days = (on_axis(day, final_day), on_axis(other_day, final_day))
+  spec losses = (on_axis(loss, top_loss), on_axis(other_loss, top_loss))
+  claim days == (result.first_day, result.last_day) or days == (result.last_day, result.first_day)
+  claim losses == (result.low, result.high) or losses == (result.high, result.low)
   claim result.high <= top_loss
 
   Timebox {
@@ -45,6 +54,14 @@ pub fn moved(box: Timebox, days: Int, loss: Int) -> Timebox {
   claim result.last_day - result.first_day == box.last_day - box.first_day
   claim result.high - result.low == box.high - box.low
   claim result.high <= max(box.high, top_loss)
+
+  // It goes as far as it was asked to, unless that would take it off the chart.
+  claim result.first_day == box.first_day + days
+    or (box.first_day + days < 0 and result.first_day == 0)
+    or (box.last_day + days > final_day and result.last_day == final_day)
+  claim result.low == box.low + loss
+    or (box.low + loss < 0 and result.low == 0)
+    or (box.high + loss > top_loss and result.high == max(box.high, top_loss))
 
   across = days.clamp(-box.first_day, final_day - box.last_day)
   up = loss.clamp(-box.low, max(top_loss - box.high, 0))
