@@ -1,11 +1,8 @@
-// How a drag or a key reshapes a box. Boxes snap to whole days and to tenths of a percent, so that
-// the numbers on a box's label are exactly the ones that select eggs.
+// How a drag or a key reshapes a box. Boxes snap to whole days and to tenths of a percent.
 import ./corridor { Corridor }
 import ./egg { Day, final_day }
 import ./scale { top_loss }
-import ./timebox { Timebox }
-
-pub const loss_step = 10
+import ./timebox { Timebox, loss_step }
 
 // A place on the chart, or beyond its edges.
 pub data Point { day: F64, loss: F64 }
@@ -29,11 +26,12 @@ spec fn on_axis(value: Int, end: Int) -> Int {
 
 // The box between two corners, which may come in any order and are kept on the chart.
 pub fn between(day: Int, other_day: Int, loss: Int, other_loss: Int) -> Timebox {
+  proved require loss % loss_step == 0 and other_loss % loss_step == 0
+  claim never panics
   spec days = (on_axis(day, final_day), on_axis(other_day, final_day))
   spec losses = (on_axis(loss, top_loss), on_axis(other_loss, top_loss))
   claim days == (result.first_day, result.last_day) or days == (result.last_day, result.first_day)
   claim losses == (result.low, result.high) or losses == (result.high, result.low)
-  claim result.high <= top_loss
 
   Timebox {
     first_day: min(day, other_day).clamp(0, final_day),
@@ -51,9 +49,10 @@ pub fn around(corridor: Corridor, first_day: Day, last_day: Day) -> Timebox {
 
 // A box that's pushed against the chart's edge stops there, and keeps its size.
 pub fn moved(box: Timebox, days: Int, loss: Int) -> Timebox {
+  proved require loss % loss_step == 0
+  claim never panics
   claim result.last_day - result.first_day == box.last_day - box.first_day
   claim result.high - result.low == box.high - box.low
-  claim result.high <= max(box.high, top_loss)
 
   // It goes as far as it was asked to, unless that would take it off the chart.
   claim result.first_day == box.first_day + days
@@ -61,10 +60,10 @@ pub fn moved(box: Timebox, days: Int, loss: Int) -> Timebox {
     or (box.last_day + days > final_day and result.last_day == final_day)
   claim result.low == box.low + loss
     or (box.low + loss < 0 and result.low == 0)
-    or (box.high + loss > top_loss and result.high == max(box.high, top_loss))
+    or (box.high + loss > top_loss and result.high == top_loss)
 
   across = days.clamp(-box.first_day, final_day - box.last_day)
-  up = loss.clamp(-box.low, max(top_loss - box.high, 0))
+  up = loss.clamp(-box.low, top_loss - box.high)
   Timebox {
     first_day: box.first_day + across,
     last_day: box.last_day + across,
@@ -75,6 +74,11 @@ pub fn moved(box: Timebox, days: Int, loss: Int) -> Timebox {
 
 // Moves the right and top edges, which stop when they meet the other two.
 pub fn stretched(box: Timebox, days: Int, loss: Int) -> Timebox {
+  proved require loss % loss_step == 0
+  claim result.first_day == box.first_day and result.low == box.low
+  claim result.last_day == max(on_axis(box.last_day + days, final_day), box.first_day)
+  claim result.high == max(on_axis(box.high + loss, top_loss), box.low)
+
   last_day = max(box.last_day + days, box.first_day)
   between(box.first_day, last_day, box.low, max(box.high + loss, box.low))
 }

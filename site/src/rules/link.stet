@@ -1,10 +1,9 @@
 // Writes a selection as a word for the page's address, such as "box-10-14-30-60_pen-3_tray-C-1".
 // A box's losses are in tenths of a percent.
 import ./egg { Incubator, Pen, Shelf, Tray, Wait, final_day }
-import ./gesture { loss_step }
 import ./scale { top_loss }
 import ./selection { Place, Selection }
-import ./timebox { Timebox }
+import ./timebox { Timebox, loss_step }
 
 pub fn write(chosen: Selection) -> Text {
   var parts = chosen.boxes.map(box => {

@@ -1,3 +1,4 @@
+import ./gesture
 import ./selection { Picks }
 
 test "any selection that can be drawn reads back the same" (

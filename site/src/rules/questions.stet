@@ -1,9 +1,9 @@
 // Ready-made sets of boxes, which show a newcomer what boxes are for.
 import ./corridor { Corridor }
 import ./egg { Day, Egg }
-import ./gesture { around, between, loss_step }
+import ./gesture { around, between }
 import ./scale { top_loss }
-import ./timebox { Timebox }
+import ./timebox { Timebox, loss_step }
 
 pub table Question | label: Str {
   too_dry          | "Lost too much"

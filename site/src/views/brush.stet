@@ -4,7 +4,7 @@ import ../rules/egg { final_day }
 import ../rules/gesture { Grip, Handle, Point }
 import ../rules/pointing
 import ../rules/scale { across, top_loss, up }
-import ../rules/timebox { Timebox }
+import ../rules/timebox { Timebox, loss_step }
 import ../rules/words
 import ../spotted
 
@@ -72,8 +72,8 @@ fn press_key(index: Size, box: Timebox, event: KeyEvent) {
   (days, loss) = match event.key {
     "ArrowLeft" => (-1, 0)
     "ArrowRight" => (1, 0)
-    "ArrowDown" => (0, -gesture.loss_step)
-    "ArrowUp" => (0, gesture.loss_step)
+    "ArrowDown" => (0, -loss_step)
+    "ArrowUp" => (0, loss_step)
     "Delete" | "Backspace" => return board.remove_box(index)
     else => return
   }
