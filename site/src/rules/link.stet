@@ -2,42 +2,60 @@
 // A box's losses are in tenths of a percent.
 import ./egg { Incubator, Pen, Shelf, Tray, Wait, final_day }
 import ./scale { top_loss }
-import ./selection { Place, Selection }
+import ./selection { Picks, Place, Selection }
 import ./timebox { Timebox, loss_step }
 
-pub fn write(chosen: Selection) -> Text {
-  var parts = chosen.boxes.map(box => {
-    "box-{box.first_day}-{box.last_day}-{box.low / loss_step}-{box.high / loss_step}"
-  })
+type Part = box(Timebox) | pen(Pen) | wait(Wait) | place(Place)
 
-  if chosen.picks.pen is some(pen) { parts.push("pen-{pen.number}") }
-  if chosen.picks.wait is some(wait) { parts.push("stored-{wait.name}") }
-  match chosen.picks.place {
-    some(:incubator(incubator)) => parts.push("incubator-{incubator.letter}")
-    some(:tray(tray)) => parts.push("tray-{tray.incubator.letter}-{tray.shelf}")
-    none => {}
-  }
-
-  parts.join("_")
-}
+pub fn write(chosen: Selection) -> Text { parts_of(chosen).map(write_part).join("_") }
 
 // A link with any damage gives none, since a part of it would select other eggs than were meant.
 pub fn read(text: Str) -> Selection? {
-  var chosen = Selection {}
-  if text.is_empty() { return chosen }
-  for part in text.split('_') {
-    match part.split('-').list() {
-      ["box", first, last, low, high] => chosen.boxes.push(try read_box(first, last, low, high))
-      ["pen", number] =>
-        chosen.picks.pen = try Pen.all.first_where(pen => number.to_int() == pen.number)
-      ["stored", name] => chosen.picks.wait = try Wait.from_name(name)
-      ["incubator", letter] => chosen.picks.place = Place.incubator(try read_incubator(letter))
-      ["tray", letter, shelf] => chosen.picks.place = Place.tray(try read_tray(letter, shelf))
-      else => return none
-    }
-  }
+  claim never panics
 
-  chosen
+  if text.is_empty() { return Selection {} }
+  words = text.split('_').list()
+  parts = words.filter_map(read_part)
+  if parts.size < words.size { return none }
+  selection_of(parts)
+}
+
+fn parts_of(chosen: Selection) -> List<Part> {
+  var parts = chosen.boxes.map(box => Part.box(box))
+  if chosen.picks.pen is some(pen) { parts.push(:pen(pen)) }
+  if chosen.picks.wait is some(wait) { parts.push(:wait(wait)) }
+  if chosen.picks.place is some(place) { parts.push(:place(place)) }
+
+  parts
+}
+
+fn selection_of(parts: [Part]) -> Selection {
+  boxes = parts.filter_map(part => if part is :box(box) { some(box) } else { none })
+  pens = parts.filter_map(part => if part is :pen(pen) { some(pen) } else { none })
+  waits = parts.filter_map(part => if part is :wait(wait) { some(wait) } else { none })
+  places = parts.filter_map(part => if part is :place(place) { some(place) } else { none })
+  Selection { boxes, picks: Picks { pen: pens.last(), wait: waits.last(), place: places.last() } }
+}
+
+fn write_part(part: Part) -> Text {
+  match part {
+    :box(box) => "box-{box.first_day}-{box.last_day}-{box.low / loss_step}-{box.high / loss_step}"
+    :pen(pen) => "pen-{pen.number}"
+    :wait(wait) => "stored-{wait.name}"
+    :place(:incubator(incubator)) => "incubator-{incubator.letter}"
+    :place(:tray(tray)) => "tray-{tray.incubator.letter}-{tray.shelf}"
+  }
+}
+
+fn read_part(word: Str) -> Part? {
+  match word.split('-').list() {
+    ["box", first, last, low, high] => Part.box(try read_box(first, last, low, high))
+    ["pen", number] => Part.pen(try Pen.all.first_where(pen => number.to_int() == pen.number))
+    ["stored", name] => Part.wait(try Wait.from_name(name))
+    ["incubator", letter] => Part.place(:incubator(try read_incubator(letter)))
+    ["tray", letter, shelf] => Part.place(:tray(try read_tray(letter, shelf)))
+    else => none
+  }
 }
 
 fn read_box(first: Str, last: Str, least: Str, most: Str) -> Timebox? {
@@ -54,4 +72,62 @@ fn read_incubator(letter: Str) -> Incubator? {
 
 fn read_tray(letter: Str, shelf: Str) -> Tray? {
   Tray { incubator: try read_incubator(letter), shelf: try Shelf.of(try shelf.to_int()) }
+}
+
+// A link gives back the very selection that it was written from.
+pub proof fn a_link_reads_back(chosen: Selection) {
+  claim read(write(chosen)) == chosen
+
+  spec parts = parts_of(chosen)
+  spec words = parts.map(write_part)
+  prove every i, word in words { read_part(word) == parts[i] and is_one_word(word) } by {
+    a_part_reads_back(parts[i])
+  }
+
+  parts_make_their_selection(chosen)
+  if parts.size > 0 {
+    joined_words_split_again(words)
+    prove write(chosen).parts('_') == words.map(word => word.bytes)
+    prove write(chosen).size > 0
+  }
+}
+
+spec fn is_one_word(word: Str) -> Bool { word.size > 0 and not word.has('_') }
+
+proof fn a_part_reads_back(part: Part) {
+  claim read_part(write_part(part)) == part and is_one_word(write_part(part))
+
+  if part is :box(box) { a_box_reads_back(box) }
+}
+
+proof fn a_box_reads_back(box: Timebox) {
+  claim read_part(write_part(:box(box))) == Part.box(box)
+
+  spec first = signed_decimal(box.first_day)
+  spec last = signed_decimal(box.last_day)
+  spec low = signed_decimal(box.low / loss_step)
+  spec high = signed_decimal(box.high / loss_step)
+  prove not first.has('-') and not last.has('-') and not low.has('-') and not high.has('-')
+  parts_join(low, '-', high)
+  parts_join(last, '-', low + "-" + high)
+  parts_join(first, '-', last + "-" + low + "-" + high)
+  parts_join("box", '-', first + "-" + last + "-" + low + "-" + high)
+  prove write_part(:box(box)).parts('-') == ["box".bytes, first, last, low, high]
+}
+
+proof fn joined_words_split_again(words: [Text]) {
+  require words.size > 0 and every word in words { not word.has('_') }
+  claim words.join("_").parts('_') == words.map(word => word.bytes)
+}
+
+proof fn parts_make_their_selection(chosen: Selection) {
+  claim selection_of(parts_of(chosen)) == chosen
+
+  spec boxes = chosen.boxes.map(box => Part.box(box))
+  prove selection_of(boxes).boxes == chosen.boxes
+  prove selection_of(boxes).picks == Picks {}
+  prove selection_of(parts_of(chosen)).boxes == chosen.boxes
+  prove selection_of(parts_of(chosen)).picks.pen == chosen.picks.pen
+  prove selection_of(parts_of(chosen)).picks.wait == chosen.picks.wait
+  prove selection_of(parts_of(chosen)).picks.place == chosen.picks.place
 }

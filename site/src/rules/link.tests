@@ -1,5 +1,4 @@
 import ./gesture
-import ./selection { Picks }
 
 test "any selection that can be drawn reads back the same" (
   corners: List<(u8, u8, u8, u8)>,
@@ -25,4 +24,13 @@ test "a damaged link isn't read at all" {
     "",
   )
   expect read("pen-3_{damage}") is none
+}
+
+// Links that were shared earlier have to go on working, which a round trip alone wouldn't notice.
+test "a link is spelled as it always was" {
+  box = Timebox { first_day: 10, last_day: 14, low: 300, high: 600 }
+  picks = Picks { pen: :third, wait: :medium, place: :tray(Tray { incubator: :c, shelf: 1 }) }
+  expect write(Selection { boxes: [box], picks }) == "box-10-14-30-60_pen-3_stored-medium_tray-C-1"
+  expect write(Selection { picks: Picks { place: :incubator(:b) } }) == "incubator-B"
+  expect write(Selection {}) == ""
 }
