@@ -14,7 +14,16 @@ const drag_threshold = 4.0
 // How many pixels from a curve the pointer can be, and still be on it.
 const curve_reach = 8.0
 
-data Press { pointer: Int, index: Size, grip: Grip, x: F64, y: F64, from: Point, is_drag: Bool }
+data Press {
+  pointer: Int,
+  index: Size,
+  box_count: Size,
+  grip: Grip,
+  x: F64,
+  y: F64,
+  from: Point,
+  is_drag: Bool,
+}
 
 var press: Press? = none
 
@@ -36,14 +45,26 @@ fn begin(event: PointerEvent) {
 
   // A second finger is ignored while the first is down.
   if event.button != 0 or (@press is some(press) and press.pointer != event.id) { return }
-  from = point_of(event)
-  @press = Press { pointer: event.id, index, grip, x: event.x, y: event.y, from, is_drag: false }
+  (from, box_count) = (point_of(event), board.chosen.boxes.size)
+  @press = Press {
+    pointer: event.id,
+    index,
+    box_count,
+    grip,
+    x: event.x,
+    y: event.y,
+    from,
+    is_drag: false,
+  }
 }
 
 fn follow(event: PointerEvent) {
   held =
     @press else return spotted.hover(if event.target_is_self { egg_under(event) } else { none })
   if held.pointer != event.id { return }
+
+  // A key or another pointer has added or removed a box, so the index may now be another box's.
+  if board.chosen.boxes.size != held.box_count { return cancel() }
   distance = max((event.x - held.x).abs(), (event.y - held.y).abs())
   if not held.is_drag and distance < drag_threshold { return }
   @press = Press { ..held, is_drag: true }

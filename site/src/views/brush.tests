@@ -121,3 +121,12 @@ test "a context menu ends a drag, since the browser may never report the button'
   point(tab, 35.0, 14.0)
   expect boxes(tab) == []
 }
+
+test "removing a box in the middle of its drag doesn't let the drag overwrite the next box" {
+  tab = open_tab("/?show=box-20-30-60-120_box-34-38-140-220")
+  start_drag(tab, (25.0, 9.0), (27.0, 10.0))
+  tab.press_in("Remove box 1", "enter")
+  point(tab, 28.0, 11.0)
+  tab.pointer_up()
+  expect boxes(tab) == ["Box 1: Days 34–38, 14.0–22.0%"]
+}
