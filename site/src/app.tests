@@ -13,6 +13,15 @@ test "every egg has a curve, drawn from its own weighings" {
     == "0,0 1,{youngest[1]} 2,{youngest[2]} 3,{youngest[3]}"
 }
 
+test "every curve has its own outcome's color" {
+  tab = open_tab("/")
+  for name in ["hatched", "died_late", "died_early", "infertile", "incubating"] {
+    own = all_eggs().filter(egg => egg.outcome.name == name)
+    expect tab.count(css(own.map(egg => ".curve.{name}[data-egg='{egg.id}']").join(",")))
+      == own.size
+  }
+}
+
 test "a curve ends where the axes say, which is where a box would catch it" {
   tab = open_tab("/")
   egg = all_eggs()[989]

@@ -1,3 +1,4 @@
+import ./egg { Outcome }
 import ./samples { egg_with, steady_egg }
 
 fn told(egg: Egg) -> Text {
@@ -20,4 +21,16 @@ test "an incubating egg's story says where it's heading, and what would help" {
   expect told(egg_with(quickened, outcome: :incubating))
     == "It’s heading above the corridor, from day 21. At this past week’s pace it will have lost "
       + "17.0% by day 40. Damper air would slow its loss."
+}
+
+test "only an infertile egg is said not to count against its incubator" {
+  outcome = each(Outcome.hatched, Outcome.died_late, Outcome.died_early)
+  expect told(steady_egg(35, outcome: outcome)) == "It lost 14.0%, and ended inside the corridor."
+}
+
+test "the advice goes by where an egg will end, and not by where it is today" {
+  slowed = List.filled_by(18, day => 50 * day - 20 * max(day - 10, 0))
+  expect told(egg_with(slowed, outcome: :incubating))
+    == "It’s above the corridor now. At this past week’s pace it will have lost 14.0% by day 40. "
+      + "That’s inside the corridor, so just keep an eye on it."
 }

@@ -57,3 +57,12 @@ test "a number that's typed but not entered goes to its own box when another is 
   drag(tab, (34.0, 14.0), (38.0, 22.0))
   expect boxes(tab) == ["Box 1: Days 10–14, 3.0–7.0%", "Box 2: Days 34–38, 14.0–22.0%"]
 }
+
+test "each pick is named, and removing it lets go of that pick alone" {
+  tab = open_tab("/?show=pen-5_stored-long_incubator-B")
+  expect tab.texts(css(".picked")) == ["Pen 5, Elsa & Rafi", "Stored 10–12 days", "Incubator B"]
+  tab.click("Remove Stored 10–12 days")
+  expect shows_just(tab, all_eggs().filter(egg => egg.pen == :fifth and egg.tray.incubator == :b))
+  tab.click("Remove Pen 5, Elsa & Rafi")
+  expect shows_just(tab, all_eggs().filter(egg => egg.tray.incubator == :b))
+}

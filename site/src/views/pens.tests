@@ -67,6 +67,10 @@ test "each bar has a piece as long as each of its outcomes, and says what they a
   expect_to_scale(tab.bounding_boxes(css(".pen .bar span")).map(piece => piece.width), pens)
   expect_to_scale(tab.bounding_boxes(css(".wait .bar span")).map(piece => piece.height), waits)
 
+  for i, name in ["hatched", "died_late", "died_early", "infertile", "incubating"] {
+    expect tab.count(css(".bar .{name}:nth-child({i + 1})")) == pens.size + waits.size
+  }
+
   n = counts(pens[2])
   expect tab.attribute(css("[data-pen='3']"), "data-tip")
     == "{n.sum()} eggs set: {n[0]} hatched, {n[1]} died late, {n[2]} died early, "
