@@ -108,9 +108,9 @@ pub proof fn a_steady_egg_is_forecast_exactly(egg: Egg, pace: Int, day: Day) {
   claim expected_loss(egg, day) == pace * day
 }
 
-// The advice never makes things worse. An egg that's past the corridor's last ceiling, and hasn't
-// put on weight this week, is always listed and always sent to damper air.
-pub proof fn an_egg_that_has_lost_too_much_gets_damper_air(egg: Egg, corridor: Corridor) {
+// Drier air would finish off an egg that has already lost too much. One that's past the corridor's
+// last ceiling, and hasn't put on weight this week, is always listed as ending above it.
+pub proof fn an_egg_that_has_lost_too_much_ends_above(egg: Egg, corridor: Corridor) {
   spec today = egg.curve.size - 1
 
   require egg.outcome == :incubating and today >= 7 and egg.curve[today] >= egg.curve[today - 7]

@@ -85,9 +85,7 @@ pub proof fn a_link_reads_back(chosen: Selection) {
   }
 
   parts_make_their_selection(chosen)
-  if parts.size > 0 {
-    joined_words_split_again(words)
-  }
+  if parts.size > 0 { joined_words_split_again(words) }
 }
 
 spec fn is_one_word(word: Str) -> Bool { word.size > 0 and not word.has('_') }
