@@ -99,3 +99,11 @@ test "a row's small drawing carries its egg on from today, measured from the cor
   expect tab.attribute(css("tr:has([aria-label='Open egg 990']) polyline:not(.ahead)"), "points")
     == so_far.join(" ")
 }
+
+test "an egg in its first week is listed if it's drying out" {
+  tab = open_tab("/")
+  tab.type("Rows per page", "100")
+  egg = all_eggs()[1064]
+  expect egg.curve.size == 4 and egg.curve[3] > edges()[3].1
+  expect cells(tab, 1).has("1065")
+}
