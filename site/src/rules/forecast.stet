@@ -94,11 +94,23 @@ pub fn warnings(eggs: [Egg], corridor: Corridor) -> List<Warning> {
   eggs.filter_map(egg => warning_for(egg, corridor))
 }
 
-// Whatever the forecast says, an egg that the scales already put outside is never passed over.
+// Whatever the forecast says, an egg that the scales already put outside is never passed over, from
+// the first day on which it can have lost anything.
 pub proof fn an_egg_that_is_outside_today_is_listed(egg: Egg, corridor: Corridor) {
-  require egg.outcome == :incubating and egg.age() >= 7
-  require is_outside(egg.latest_loss(), corridor, egg.age())
-  claim warning_for(egg, corridor)?.day == egg.age()
+  spec today = egg.curve.size - 1
+
+  require egg.outcome == :incubating and today >= 1
+  require is_outside(egg.curve[today], corridor, today)
+
+  claim warning_for(egg, corridor)?.day == today
+}
+
+// Nor is an egg whose one pace, however few days it has kept it up, would end outside.
+pub proof fn a_steady_egg_that_will_end_outside_is_listed(egg: Egg, corridor: Corridor, pace: Int) {
+  require egg.outcome == :incubating and egg.curve.size > 1
+  require every past, loss in egg.curve { loss == pace * past }
+  require is_outside(pace * 40, corridor, 40)
+  claim warning_for(egg, corridor) is not none
 }
 
 // An egg that keeps to one pace is forecast exactly where that pace takes it.
