@@ -166,7 +166,7 @@ fn expect_page_of(tab: BrowserTab, model: Model, eggs: [Egg]) {
 
   expect tab.is_disabled("Undo") == model.past.is_empty()
   expect tab.is_disabled("Redo") == model.future.is_empty()
-  expect tab.is_visible("Heading off course (42)")
+  expect tab.is_visible("Heading off course (58)")
 }
 
 fn total(tab: BrowserTab, counts: Str) -> Int {

@@ -103,7 +103,8 @@ pub fn corridor_on(eggs: [Egg], day: Int) -> (Int, Int) {
 }
 
 pub fn carried_on(egg: Egg, today: Int, day: Int) -> Int {
-  egg.curve[today] + (egg.curve[today] - egg.curve[today - 7]) * (day - today) / 7
+  since = max(today - 7, 0)
+  egg.curve[today] + (egg.curve[today] - egg.curve[since]) * (day - today) / (today - since)
 }
 
 pub fn first_day_outside(today: Int, egg: Egg, edges: [(Int, Int)]) -> Int? {

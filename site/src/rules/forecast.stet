@@ -2,32 +2,35 @@
 import ./corridor { Corridor, Side }
 import ./egg { Day, Egg, final_day }
 
-// A younger egg isn't judged, since a few days' weighings say little about the next five weeks.
+// A younger egg is judged by all the days that it has had.
 pub const trend_days = 7
 
+// It takes two weighings to make a pace.
 pub fn has_trend(egg: Egg) -> Bool {
-  claim result == (egg.curve.size > 7)
+  claim result == (egg.curve.size > 1)
 
-  egg.age() >= trend_days
+  egg.age() > 0
 }
 
-pub fn loss_in_past_week(egg: Egg) -> Int {
-  require has_trend(egg)
-
-  egg.latest_loss() - egg.curve[egg.age() - trend_days]
+// The day of the weighing that a forecast made `today` starts from: a week ago, or the first.
+spec fn trend_start(today: Int) -> Int {
+  if today < 7 { 0 } else { today - 7 }
 }
 
 pub fn expected_loss(egg: Egg, day: Day) -> Int {
   require has_trend(egg) and day >= egg.age()
 
-  // It carries on the straight line from the weighing a week ago through today's, rounded toward
-  // today's by less than a hundredth of a percent. The shortfall is in sevenths, to keep it whole.
+  // It carries on the straight line from that weighing through today's, rounded toward today's by
+  // less than a hundredth of a percent. The shortfall is multiplied by the span, to keep it whole.
   spec today = egg.curve.size - 1
-  spec week = egg.curve[today] - egg.curve[today - 7]
-  spec shortfall = 7 * egg.curve[today] + week * (day - today) - 7 * result
-  claim if week >= 0 { 0 <= shortfall < 7 } else { -7 < shortfall <= 0 }
+  spec span = today - trend_start(today)
+  spec rise = egg.curve[today] - egg.curve[trend_start(today)]
+  spec shortfall = span * egg.curve[today] + rise * (day - today) - span * result
+  claim if rise >= 0 { 0 <= shortfall < span } else { -span < shortfall <= 0 }
 
-  egg.latest_loss() + loss_in_past_week(egg) * (day - egg.age()) / trend_days
+  days = min(egg.age(), trend_days)
+  lost = egg.latest_loss() - egg.curve[egg.age() - days]
+  egg.latest_loss() + lost * (day - egg.age()) / days
 }
 
 // The expected loss on each day from today on.
@@ -48,7 +51,7 @@ spec fn is_outside(loss: Int, corridor: Corridor, day: Int) -> Bool {
 }
 
 spec fn is_heading_outside(egg: Egg, corridor: Corridor) -> Bool {
-  egg.outcome == :incubating and egg.curve.size > 7 and any day in egg.curve.size - 1..=final_day {
+  egg.outcome == :incubating and egg.curve.size > 1 and any day in egg.curve.size - 1..=final_day {
     is_outside(expected_loss(egg, day), corridor, day)
   }
 }
@@ -115,7 +118,7 @@ pub proof fn a_steady_egg_that_will_end_outside_is_listed(egg: Egg, corridor: Co
 
 // An egg that keeps to one pace is forecast exactly where that pace takes it.
 pub proof fn a_steady_egg_is_forecast_exactly(egg: Egg, pace: Int, day: Day) {
-  require egg.curve.size > 7 and day >= egg.curve.size - 1
+  require egg.curve.size > 1 and day >= egg.curve.size - 1
   require every past, loss in egg.curve { loss == pace * past }
   claim expected_loss(egg, day) == pace * day
 }
@@ -125,7 +128,8 @@ pub proof fn a_steady_egg_is_forecast_exactly(egg: Egg, pace: Int, day: Day) {
 pub proof fn an_egg_that_has_lost_too_much_ends_above(egg: Egg, corridor: Corridor) {
   spec today = egg.curve.size - 1
 
-  require egg.outcome == :incubating and today >= 7 and egg.curve[today] >= egg.curve[today - 7]
+  require egg.outcome == :incubating and today >= 1
+  require egg.curve[today] >= egg.curve[trend_start(today)]
   require egg.curve[today] > corridor.bands[40].high
 
   claim warning_for(egg, corridor)?.ending == Side.above
@@ -133,9 +137,10 @@ pub proof fn an_egg_that_has_lost_too_much_ends_above(egg: Egg, corridor: Corrid
 
 // This reads no weighing after `today`, so a replay can't gain from hindsight.
 spec fn was_heading_outside(egg: Egg, corridor: Corridor, today: Int) -> Bool {
-  7 <= today < egg.curve.size and any day in today..=final_day {
+  start = trend_start(today)
+  1 <= today < egg.curve.size and any day in today..=final_day {
     is_outside(
-      egg.curve[today] + (egg.curve[today] - egg.curve[today - 7]) * (day - today) / 7,
+      egg.curve[today] + (egg.curve[today] - egg.curve[start]) * (day - today) / (today - start),
       corridor,
       day,
     )

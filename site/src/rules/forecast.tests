@@ -33,10 +33,16 @@ test "an egg that's outside today is warned about, even if it's coming back or c
   expect verdict(changed_pace(70, 5)) == (17, :above, :below)
 }
 
-test "finished eggs and eggs under a week old aren't warned about" {
+test "finished eggs and eggs that were set today aren't warned about" {
   expect verdict(steady_egg(60, outcome: :died_late)) is none
-  expect verdict(steady_egg(60, outcome: :incubating, age: 6)) is none
-  expect verdict(steady_egg(60, outcome: :incubating, age: 7)) == (7, :above, :above)
+  expect verdict(steady_egg(60, outcome: :incubating, age: 0)) is none
+}
+
+test "an egg in its first week is judged by its pace since it was set" {
+  age = each(1..=7)
+  expect verdict(steady_egg(60, outcome: :incubating, age: age)) == (age, :above, :above)
+  expect verdict(steady_egg(35, outcome: :incubating, age: age)) is none
+  expect expected_loss(egg_with([0, 20, 50, 120], outcome: :incubating), 40) == 1600
 }
 
 test "a replay judges finished eggs by what was known on the day" {

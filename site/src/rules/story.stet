@@ -6,11 +6,9 @@ import ./words
 
 pub fn tell(egg: Egg, corridor: Corridor) -> Text {
   if egg.outcome != :incubating { return looking_back(egg, corridor) }
-  if not forecast.has_trend(egg) {
-    return "It’s too young to judge. It gets a forecast on day {trend_days}."
-  }
-
-  ending = "At this past week’s pace it will have lost "
+  if not forecast.has_trend(egg) { return "It was set today, so it gets a forecast tomorrow." }
+  pace = if egg.age() < trend_days { "its pace so far" } else { "this past week’s pace" }
+  ending = "At {pace} it will have lost "
     + "{words.percent(forecast.expected_loss(egg, final_day))} by day {final_day}."
   warning = forecast.warning_for(egg, corridor) else return "It’s on course. {ending}"
   "{leaving(warning)} {ending} {advice(warning)}"

@@ -11,7 +11,10 @@ test "a finished egg's story says where it ended" {
 }
 
 test "an incubating egg's story says where it's heading, and what would help" {
-  expect told(steady_egg(60, outcome: :incubating, age: 3)).starts_with("It’s too young")
+  expect told(steady_egg(60, outcome: :incubating, age: 0)).starts_with("It was set today")
+  expect told(steady_egg(60, outcome: :incubating, age: 3))
+    == "It’s above the corridor now. At its pace so far it will have lost 24.0% by day 40. "
+      + "Damper air would slow its loss."
   expect told(steady_egg(35, outcome: :incubating, age: 10)).starts_with("It’s on course.")
   expect told(steady_egg(20, outcome: :incubating, age: 10))
     == "It’s below the corridor now. At this past week’s pace it will have lost 8.0% by day 40. "

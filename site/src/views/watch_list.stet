@@ -40,7 +40,6 @@ pub view WatchList() {
   var query = Query { page_size: 10 }
   live ending = hatchery.corridor.on(final_day)
   live rows = hatchery.warnings.map(row_for).sorted_by(row => -@ending.distance_to(row.expected))
-  live too_young = hatchery.eggs.count(egg => not forecast.has_trend(egg))
   live columns = [
     column("id", "Egg", cell_class: "card-top"),
     column("tray", "Tray"),
@@ -57,8 +56,8 @@ pub view WatchList() {
 
   <p id="watch-summary" class="note">
     "Of {words.eggs(hatchery.tally.incubating)} incubating, these are outside the corridor, or will "
-    "be if they go on as they have for the past {trend_days} days. The worst come first, and your "
-    "selection never hides one. The {@too_young} that are under {trend_days} days old aren’t judged yet."
+    "be if they go on as they have for the past {trend_days} days, or since they were set if "
+    "they’re younger. The worst come first, and your selection never hides one."
   </p>
   <data_table.Table table={@table} label="Eggs heading off course" empty="Every egg is on course.">
     view cell(row, field) {

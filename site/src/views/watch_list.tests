@@ -17,14 +17,14 @@ fn final_loss(egg: Egg) -> Int { carried_on(egg, egg.curve.size - 1, 40) }
 fn off_course() -> List<Egg> {
   corridor = edges()
   (low, high) = corridor[40]
-  current = all_eggs().filter(egg => egg.outcome == :incubating and egg.curve.size > 7)
+  current = all_eggs().filter(egg => egg.outcome == :incubating)
   listed = current.filter(egg => is_listed_on(egg.curve.size - 1, egg, corridor))
   listed.sorted_by(egg => min(0, min(final_loss(egg) - low, high - final_loss(egg))))
 }
 
 test "every egg that's heading outside is listed, worst first, with where it will end" {
   tab = open_tab("/")
-  tab.type("Rows per page", "50")
+  tab.type("Rows per page", "100")
   (eggs, (low, high)) = (off_course(), edges()[40])
   expect tab.is_visible("{eggs.size} eggs heading off course")
   expect tab.is_visible("Heading off course ({eggs.size})")
@@ -44,7 +44,7 @@ test "every egg that's heading outside is listed, worst first, with where it wil
 
 test "the list says which eggs are outside already, and on which day the others will leave" {
   tab = open_tab("/")
-  tab.type("Rows per page", "50")
+  tab.type("Rows per page", "100")
   (corridor, headings) = (edges(), cells(tab, 7))
   expect headings.any(heading => heading.contains("from day"))
   for i, egg in off_course() {
@@ -64,7 +64,6 @@ test "a selection hides nothing from the list" {
   drag(tab, (5.0, 20.0), (9.0, 22.0))
   expect tab.count(css(".curve")) == 0 and before.size == 10 and cells(tab, 1) == before
   expect tab.has_text(css("#watch-summary"), "Of 216 eggs incubating")
-  expect tab.has_text(css("#watch-summary"), "The 36 that are under 7 days old")
 
   for target in ["[data-pen='1']", "[data-wait=stale]", "[data-tray=A2]", ".outcome.hatched"] {
     tab.click(css(target))
@@ -76,7 +75,7 @@ test "a selection hides nothing from the list" {
 test "no column is cut off on a small laptop" {
   tab = open_tab("/")
   tab.resize(1280, 720)
-  tab.type("Rows per page", "50")
+  tab.type("Rows per page", "100")
   (panel, table) = (tab.bounding_box(css("#lists")), tab.bounding_box(css("#lists table")))
   expect table.x + table.width <= panel.x + panel.width
 }
