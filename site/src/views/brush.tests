@@ -130,3 +130,13 @@ test "removing a box in the middle of its drag doesn't let the drag overwrite th
   tab.pointer_up()
   expect boxes(tab) == ["Box 1: Days 34–38, 14.0–22.0%"]
 }
+
+test "an example that's pressed in the middle of a drag isn't overwritten by the drag" {
+  tab = open_tab("/?show=box-20-30-60-120")
+  start_drag(tab, (25.0, 9.0), (27.0, 10.0))
+  tab.press_in("Lost too much", "enter")
+  example = boxes(tab)
+  point(tab, 28.0, 11.0)
+  tab.pointer_up()
+  expect example[0].starts_with("Box 1: Days 35–38") and boxes(tab) == example
+}
