@@ -140,3 +140,25 @@ test "an example that's pressed in the middle of a drag isn't overwritten by the
   tab.pointer_up()
   expect example[0].starts_with("Box 1: Days 35–38") and boxes(tab) == example
 }
+
+test "any change that's made during a drag ends it, and stands" {
+  set_time_limit(120s)
+  tab = open_tab("/?show=box-20-30-60-120")
+  tab.press_in(css(".frame"), "right")
+  tab.press_in(css(".frame"), "left")
+  tab.click("Undo")
+
+  // These draw a new box, move the one that's there, and resize it.
+  from = each((5.0, 20.0), (25.0, 9.0), (31.0, 12.0))
+  controls = ["Undo", "Redo", "Clear", "Lost too much", "Add a box", "Remove box 1"]
+  for control in controls.map(label => "{label}") + [css("[data-pen='3']")] {
+    start_drag(tab, from, (14.0, 16.0))
+    tab.press_in(control, "enter")
+    changed = boxes(tab)
+    point(tab, 12.0, 18.0)
+    tab.pointer_up()
+    expect (control, boxes(tab)) == (control, changed)
+    tab.click(if control == "Undo" { "Redo" } else { "Undo" })
+    expect boxes(tab) == ["Box 1: Days 21–31, 6.0–12.0%"]
+  }
+}
