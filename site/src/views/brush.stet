@@ -4,6 +4,7 @@ import ../rules/egg { final_day }
 import ../rules/gesture { Grip, Handle, Point }
 import ../rules/pointing
 import ../rules/scale { across, top_loss, up }
+import ../rules/selection { Selection }
 import ../rules/timebox { Timebox, loss_step }
 import ../rules/words
 import ../spotted
@@ -17,7 +18,7 @@ const curve_reach = 8.0
 data Press {
   pointer: Int,
   index: Size,
-  box_count: Size,
+  began_with: Selection,
   grip: Grip,
   x: F64,
   y: F64,
@@ -45,15 +46,14 @@ fn begin(event: PointerEvent) {
 
   // A second finger is ignored while the first is down.
   if event.button != 0 or (@press is some(press) and press.pointer != event.id) { return }
-  (from, box_count) = (point_of(event), board.chosen.boxes.size)
   @press = Press {
     pointer: event.id,
     index,
-    box_count,
+    began_with: board.chosen,
     grip,
     x: event.x,
     y: event.y,
-    from,
+    from: point_of(event),
     is_drag: false,
   }
 }
@@ -63,8 +63,8 @@ fn follow(event: PointerEvent) {
     @press else return spotted.hover(if event.target_is_self { egg_under(event) } else { none })
   if held.pointer != event.id { return }
 
-  // A key or another pointer has added or removed a box, so the index may now be another box's.
-  if board.chosen.boxes.size != held.box_count { return cancel() }
+  // A key or another pointer has changed the selection, so the grip may be on a box that's gone.
+  if board.chosen != held.began_with { return cancel() }
   distance = max((event.x - held.x).abs(), (event.y - held.y).abs())
   if not held.is_drag and distance < drag_threshold { return }
   @press = Press { ..held, is_drag: true }
