@@ -90,3 +90,12 @@ test "the curve under the pointer loses its name when a key takes it out of the 
   tab.press("ctrl+z")
   expect tab.count(css(".hovered")) == 0
 }
+
+test "an egg that ended just above the corridor isn't said to have lost what the corridor allows" {
+  tab = open_tab("/?show=tray-C-1")
+  ceiling = tab.texts(css("#corridor-summary b"))[1]
+  tab.click("Selected eggs (60)")
+  tab.click("Open egg 27")
+  expect tab.has_text(css("dialog .story"), "ended above the corridor")
+  expect not tab.has_text(css("dialog .story"), ceiling)
+}
