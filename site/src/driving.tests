@@ -134,5 +134,4 @@ pub fn cells(tab: BrowserTab, column: Int) -> List<Text> {
   tab.texts(css("#lists tbody td:nth-child({column})"))
 }
 
-// Rounding comes first, since a tie such as 17.65 has no exact float.
-pub fn percent(loss: Int) -> Text { "{((F64(loss) / 10.0).round() / 10.0).to_fixed(1)}%" }
+pub fn percent(loss: Int) -> Text { "{(F64(loss) / 100.0).to_fixed(2)}%" }

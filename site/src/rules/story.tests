@@ -6,34 +6,35 @@ fn told(egg: Egg) -> Text {
 }
 
 test "a finished egg's story says where it ended" {
-  expect told(steady_egg(45, outcome: :died_late)) == "It lost 18.0%, and ended above the corridor."
+  expect told(steady_egg(45, outcome: :died_late))
+    == "It lost 18.00%, and ended above the corridor."
   expect told(steady_egg(35, outcome: :infertile)).ends_with("count against its incubator.")
 }
 
 test "an incubating egg's story says where it's heading, and what would help" {
   expect told(steady_egg(60, outcome: :incubating, age: 0)).starts_with("It was set today")
   expect told(steady_egg(60, outcome: :incubating, age: 3))
-    == "It’s above the corridor now. At its pace so far it will have lost 24.0% by day 40. "
+    == "It’s above the corridor now. At its pace so far it will have lost 24.00% by day 40. "
       + "Damper air would slow its loss."
   expect told(steady_egg(35, outcome: :incubating, age: 10)).starts_with("It’s on course.")
   expect told(steady_egg(20, outcome: :incubating, age: 10))
-    == "It’s below the corridor now. At this past week’s pace it will have lost 8.0% by day 40. "
+    == "It’s below the corridor now. At this past week’s pace it will have lost 8.00% by day 40. "
       + "Drier air would speed its loss."
 
   quickened = List.filled_by(18, day => 35 * day + 10 * max(day - 10, 0))
   expect told(egg_with(quickened, outcome: :incubating))
     == "It’s heading above the corridor, from day 21. At this past week’s pace it will have lost "
-      + "17.0% by day 40. Damper air would slow its loss."
+      + "17.00% by day 40. Damper air would slow its loss."
 }
 
 test "only an infertile egg is said not to count against its incubator" {
   outcome = each(Outcome.hatched, Outcome.died_late, Outcome.died_early)
-  expect told(steady_egg(35, outcome: outcome)) == "It lost 14.0%, and ended inside the corridor."
+  expect told(steady_egg(35, outcome: outcome)) == "It lost 14.00%, and ended inside the corridor."
 }
 
 test "the advice goes by where an egg will end, and not by where it is today" {
   slowed = List.filled_by(18, day => 50 * day - 20 * max(day - 10, 0))
   expect told(egg_with(slowed, outcome: :incubating))
-    == "It’s above the corridor now. At this past week’s pace it will have lost 14.0% by day 40. "
+    == "It’s above the corridor now. At this past week’s pace it will have lost 14.00% by day 40. "
       + "That’s inside the corridor, so just keep an eye on it."
 }

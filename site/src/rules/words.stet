@@ -5,13 +5,10 @@ import ./forecast { Warning }
 import ./tally { Rate, Tally }
 import ./timebox { Timebox }
 
-// A loss to the nearest tenth of a percent, without the percent sign.
-pub fn tenths(loss: Int) -> Text {
-  rounded = (loss + 5) / 10
-  "{rounded / 10}.{rounded % 10}"
-}
+type Percent = Decimal(2)
 
-pub fn percent(loss: Int) -> Text { "{tenths(loss)}%" }
+// A loss isn't rounded, or one that's just outside the corridor would look the same as its edge.
+pub fn percent(loss: Int) -> Text { "{Percent.units(loss)}%" }
 
 pub fn eggs(count: Int) -> Text { count.with_noun("egg", "eggs") }
 
@@ -38,12 +35,15 @@ pub table remedy(ending: Side) -> Str {
   :below  => "Drier air"
 }
 
+// A box's edges are on tenths of a percent, so one decimal is exact.
+fn edge(loss: Int) -> Text { "{loss / 100}.{loss / 10 % 10}" }
+
 pub fn box(timebox: Timebox) -> Text {
-  losses = "{tenths(timebox.low)}–{percent(timebox.high)}"
+  losses = "{edge(timebox.low)}–{edge(timebox.high)}%"
   if timebox.first_day == timebox.last_day { return "Day {timebox.first_day}, {losses}" }
   "Days {timebox.first_day}–{timebox.last_day}, {losses}"
 }
 
-expect percent(1295) == "13.0%" and percent(1294) == "12.9%" and percent(0) == "0.0%"
+expect percent(1295) == "12.95%" and percent(1300) == "13.00%" and percent(0) == "0.00%"
 expect eggs(1) == "1 egg" and eggs(1080) == "1,080 eggs"
 expect box(Timebox { first_day: 7, last_day: 7, low: 50, high: 1230 }) == "Day 7, 0.5–12.3%"

@@ -1,5 +1,5 @@
 import test_tabs { BrowserTab, css, open_tab }
-import ../driving { all_eggs, boxes, corridor_on, percent, shows_just, stays }
+import ../driving { all_eggs, boxes, corridor_on, shows_just, stays }
 
 with test_tabs
 
@@ -16,8 +16,9 @@ test "the examples find what they're named for" {
   expect shows_just(tab, all_eggs().filter(egg => stays(egg, 35, 38, ceiling, 2400)))
 
   tab.click("Lost too little")
-  floor = corridor_on(all_eggs(), 38).0 / 10 * 10
-  expect shown_hatch_rate(tab) < 40 and boxes(tab) == ["Box 1: Days 35–38, 0.0–{percent(floor)}"]
+  floor = F64(corridor_on(all_eggs(), 38).0 / 10) / 10.0
+  expect shown_hatch_rate(tab) < 40
+    and boxes(tab) == ["Box 1: Days 35–38, 0.0–{floor.to_fixed(1)}%"]
   tab.click("Stayed on course")
   expect shown_hatch_rate(tab) > 80 and boxes(tab).size == 4
   tab.click("Dried out later")
