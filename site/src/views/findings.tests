@@ -1,4 +1,4 @@
-import test_tabs { BrowserTab, css, open_tab }
+import test_tabs { BrowserTab, css, open_tab, wait }
 import ../driving { all_eggs, chicks, corridor_on, fertile, hatch_rate, is_listed_on, percent }
 import ../rules/egg { Egg }
 
@@ -90,4 +90,13 @@ test "each column is as tall as its rate, and the corridor is shaded between its
   ((low, high), shade) = (corridor_on(all_eggs(), 40), tab.bounding_box(css(".shade")))
   expect (shade.x - chart.x - chart.width * F64(low - 600) / 1800.0).abs() < 1.0
   expect (shade.width - chart.width * F64(high - low) / 1800.0).abs() < 1.0
+}
+
+test "the keyboard can find out how many eggs are behind a column" {
+  tab = open_tab("/")
+  tab.focus(css(".tray[data-tray=C6]"))
+  tab.press("tab")
+  wait(1s)
+  eggs = all_eggs().filter(egg => egg.outcome != :incubating and egg.curve[40] < 800)
+  expect tab.is_visible("6–8%: {chicks(eggs)} of {fertile(eggs)} hatched")
 }
