@@ -76,6 +76,7 @@ view RateColumns() {
         class="column"
         class.shaky={tally.fertile() < enough_eggs}
         role="img"
+        tabindex="0"
         aria-label={tip}
         data-tip={tip}
       >
