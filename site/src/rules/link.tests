@@ -26,6 +26,10 @@ test "a damaged link isn't read at all" {
   expect read("pen-3_{damage}") is none
 }
 
+test "a link that asks for two pens, storage times or places isn't read as just one of them" {
+  expect read(each("pen-3_pen-5", "stored-fresh_stored-long", "incubator-B_tray-C-1")) is none
+}
+
 // Links that were shared earlier have to go on working, which a round trip alone wouldn't notice.
 test "a link is spelled as it always was" {
   box = Timebox { first_day: 10, last_day: 14, low: 300, high: 600 }
