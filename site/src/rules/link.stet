@@ -12,12 +12,26 @@ pub fn write(chosen: Selection) -> Text { parts_of(chosen).map(write_part).join(
 // A link with any damage gives none, since a part of it would select other eggs than were meant.
 pub fn read(text: Str) -> Selection? {
   claim never panics
+  claim if result is some(chosen) and not text.is_empty() {
+    every word in text.split('_').list() {
+      read_part(word) is some(part) and asks_for(chosen, part)
+    }
+  }
 
   if text.is_empty() { return Selection {} }
   words = text.split('_').list()
   parts = words.filter_map(read_part)
   if parts.size < words.size { return none }
   selection_of(parts)
+}
+
+spec fn asks_for(chosen: Selection, part: Part) -> Bool {
+  match part {
+    :box(box) => chosen.boxes.has(box)
+    :pen(pen) => chosen.picks.pen == pen
+    :wait(wait) => chosen.picks.wait == wait
+    :place(place) => chosen.picks.place == place
+  }
 }
 
 fn parts_of(chosen: Selection) -> List<Part> {
