@@ -9,7 +9,8 @@ type Part = box(Timebox) | pen(Pen) | wait(Wait) | place(Place)
 
 pub fn write(chosen: Selection) -> Text { parts_of(chosen).map(write_part).join("_") }
 
-// A link with any damage gives none, since a part of it would select other eggs than were meant.
+// A link is followed in full or gives none, since a part of it would select other eggs than were
+// meant.
 pub fn read(text: Str) -> Selection? {
   claim never panics
   claim if result is some(chosen) and not text.is_empty() {
@@ -43,13 +44,21 @@ fn parts_of(chosen: Selection) -> List<Part> {
   parts
 }
 
-fn selection_of(parts: [Part]) -> Selection {
+// A selection has room for one pick of each kind, so there's none if two of them differ.
+fn selection_of(parts: [Part]) -> Selection? {
+  claim if result is some(chosen) {
+    every part in parts { asks_for(chosen, part) }
+  }
+
   boxes = parts.filter_map(part => if part is :box(box) { some(box) } else { none })
   pens = parts.filter_map(part => if part is :pen(pen) { some(pen) } else { none })
   waits = parts.filter_map(part => if part is :wait(wait) { some(wait) } else { none })
   places = parts.filter_map(part => if part is :place(place) { some(place) } else { none })
+  if not (agree(pens) and agree(waits) and agree(places)) { return none }
   Selection { boxes, picks: Picks { pen: pens.last(), wait: waits.last(), place: places.last() } }
 }
+
+fn agree<T: Equal>(picks: [T]) -> Bool { picks.all(pick => pick == picks[picks.size - 1]) }
 
 fn write_part(part: Part) -> Text {
   match part {
@@ -135,6 +144,6 @@ proof fn parts_make_their_selection(chosen: Selection) {
 
   // The boxes' parts give back the boxes, and no picks.
   spec boxes = chosen.boxes.map(box => Part.box(box))
-  prove selection_of(boxes).boxes == chosen.boxes
-  prove selection_of(boxes).picks == Picks {}
+  prove selection_of(boxes)?.boxes == chosen.boxes
+  prove selection_of(boxes)?.picks == Picks {}
 }
