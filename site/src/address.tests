@@ -38,3 +38,10 @@ test "a damaged link says so, and shows every egg" {
   expect tab.is_visible("That link couldn’t be read, so every egg is selected.")
   expect tab.count(css(".curve")) == 1080
 }
+
+test "a box outlasts a reload that comes straight after it" {
+  tab = open_tab("/")
+  tab.click("Add a box")
+  tab.reload()
+  expect boxes(tab).size == 1
+}
