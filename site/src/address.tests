@@ -45,3 +45,23 @@ test "a box outlasts a reload that comes straight after it" {
   tab.reload()
   expect boxes(tab).size == 1
 }
+
+test "the address keeps up with changes at any pace, without changing too fast for a browser" {
+  set_time_limit(120s)
+  gap = each(30, 200, 500)
+  tab = open_tab("/?show=box-20-22-0-240")
+  var addresses = List<Text>()
+  for presses in 1..=15 {
+    tab.press_in(css(".frame"), "shift+down")
+    addresses.push(tab.address())
+
+    // Only a press that follows another closely may wait, and for no more than 300 ms.
+    may_wait = if presses == 1 or gap > 300 { 0 } else { min(300.ceil_div(gap), presses - 1) }
+    expect any behind in 0..=may_wait { tab.address().ends_with("-{240 - presses + behind}") }
+    wait(Duration.from_ms(gap))
+  }
+
+  expect Set.of(addresses).size <= 1 + 15 * gap / 300
+  wait(300ms)
+  expect tab.address() == "/?show=box-20-22-0-225"
+}
