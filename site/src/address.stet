@@ -6,7 +6,7 @@ import ./board
 import ./rules/link
 
 task open_link {
-  if link.read(router.query("show") else "") is some(linked) {
+  if link.read(word_in_address()) is some(linked) {
     board.begin_with(linked)
   } else {
     toasts.show("That link couldn’t be read, so every egg is selected.", kind: :warning)
@@ -16,15 +16,25 @@ task open_link {
 task follow_selection {
   restart on board.chosen
 
-  // A held arrow key makes changes faster than some browsers let an address change.
-  await sleep(300ms)
-  write_address()
+  catch_up()
 }
+
+action catch_up() {
+  skip if running
+
+  while word_in_address() != link.write(board.chosen) {
+    write_address()
+
+    // A held arrow key makes changes faster than some browsers let an address change.
+    await sleep(300ms)
+  }
+}
+
+fn word_in_address() -> Text { router.query("show") else "" }
 
 fn write_address() {
   word = link.write(board.chosen)
-  if word == (router.query("show") else "") { return }
-  router.replace("?show={word}")
+  if word != word_in_address() { router.replace("?show={word}") }
 }
 
 pub action copy_link() {
