@@ -65,3 +65,9 @@ test "the address keeps up with changes at any pace, without changing too fast f
   wait(300ms)
   expect tab.address() == "/?show=box-20-22-0-225"
 }
+
+test "a damaged link stays in the address, where it can be mended" {
+  tab = open_tab("/?show=box-20-22-90-140_box-30-31-120-200_pen-")
+  wait(1s)
+  expect tab.address() == "/?show=box-20-22-90-140_box-30-31-120-200_pen-"
+}
