@@ -71,3 +71,19 @@ test "a damaged link stays in the address, where it can be mended" {
   wait(1s)
   expect tab.address() == "/?show=box-20-22-90-140_box-30-31-120-200_pen-"
 }
+
+test "whatever link is opened, the address is left alone until the selection changes" {
+  opened =
+    each("/", "/?show=pen-3_box-20-22-90-140", "/?show=pen-3_pen-5", "/?show=tray-C&from=mail")
+  tab = open_tab(opened)
+  wait(1s)
+  expect tab.address() == opened
+  tab.click("Lost too much")
+  expect tab.address() == "/?show=box-35-38-154-240"
+}
+
+test "a link that's copied after a damaged one was opened isn't damaged" {
+  tab = open_tab("/?show=pen-")
+  tab.click("Copy link")
+  expect tab.copied()?.ends_with("/?show=") == true
+}
