@@ -4,6 +4,7 @@ import router
 import widgets/toasts
 import ./board
 import ./rules/link
+import ./rules/selection { Selection }
 
 task open_link {
   if link.read(word_in_address()) is some(linked) {
@@ -22,7 +23,9 @@ task follow_selection {
 action catch_up() {
   skip if running
 
-  while word_in_address() != link.write(board.chosen) {
+  // A damaged link selects every egg, so it stays there to be mended until something else is
+  // chosen.
+  while (link.read(word_in_address()) else Selection {}) != board.chosen {
     write_address()
 
     // A held arrow key makes changes faster than some browsers let an address change.
