@@ -66,3 +66,12 @@ test "each pick is named, and removing it lets go of that pick alone" {
   tab.click("Remove Pen 5, Elsa & Rafi")
   expect shows_just(tab, all_eggs().filter(egg => egg.tray.incubator == :b))
 }
+
+test "a box that's added after one was removed doesn't hide the one that's left" {
+  tab = open_tab("/")
+  tab.click("Add a box")
+  tab.click("Add a box")
+  tab.click("Remove box 1")
+  tab.click("Add a box")
+  expect tab.value("First day of box 2") != tab.value("First day of box 1")
+}
