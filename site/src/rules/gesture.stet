@@ -47,6 +47,23 @@ pub fn around(corridor: Corridor, first_day: Day, last_day: Day) -> Timebox {
   between(first_day, last_day, low / loss_step * loss_step, high.ceil_div(loss_step) * loss_step)
 }
 
+const starting_days: List<Int> = [12, 18, 24, 30, 36]
+
+spec fn are_days_free(boxes: [Timebox], first_day: Int, last_day: Int) -> Bool {
+  every box in boxes { box.last_day < first_day or box.first_day > last_day }
+}
+
+// A box that's added without a pointer sits on the corridor, where most eggs are.
+pub fn next_box(corridor: Corridor, boxes: [Timebox]) -> Timebox {
+  // It covers no other box, as long as one of its usual places is free.
+  claim if any day in starting_days { are_days_free(boxes, day, day + 3) } {
+    are_days_free(boxes, result.first_day, result.last_day)
+  }
+
+  first_day = starting_days[boxes.size % starting_days.size]
+  around(corridor, first_day, first_day + 3)
+}
+
 // A box that's pushed against the chart's edge stops there, and keeps its size.
 pub fn moved(box: Timebox, days: Int, loss: Int) -> Timebox {
   proved require loss % loss_step == 0

@@ -5,10 +5,8 @@ import ../hatchery
 import ../rules/gesture { Edge }
 import ../rules/timebox { Timebox }
 
-// A new box sits on the corridor, where most eggs are, and clear of the one before.
 fn add_box() {
-  first_day = 12 + 6 * (board.boxes.size % 5)
-  board.set_box(board.boxes.size, gesture.around(hatchery.corridor, first_day, first_day + 3))
+  board.set_box(board.boxes.size, gesture.next_box(hatchery.corridor, board.boxes))
 }
 
 pub view Filters() {
