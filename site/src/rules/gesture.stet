@@ -60,7 +60,11 @@ pub fn next_box(corridor: Corridor, boxes: [Timebox]) -> Timebox {
     are_days_free(boxes, result.first_day, result.last_day)
   }
 
-  first_day = starting_days[boxes.size % starting_days.size]
+  least_crowded = starting_days.min_by(day => {
+    boxes.count(box => box.first_day <= day + 3 and day <= box.last_day)
+  })
+
+  first_day = least_crowded else panic("there are starting days")
   around(corridor, first_day, first_day + 3)
 }
 
