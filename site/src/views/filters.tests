@@ -75,3 +75,9 @@ test "a box that's added after one was removed doesn't hide the one that's left"
   tab.click("Add a box")
   expect tab.value("First day of box 2") != tab.value("First day of box 1")
 }
+
+test "a day that's typed with a fraction snaps to a whole one" {
+  tab = open_tab("/?show=box-20-30-60-120")
+  enter(tab, "First day of box 1", "12.4")
+  expect boxes(tab) == ["Box 1: Days 12–30, 6.0–12.0%"]
+}
