@@ -81,3 +81,17 @@ test "a day that's typed with a fraction snaps to a whole one" {
   enter(tab, "First day of box 1", "12.4")
   expect boxes(tab) == ["Box 1: Days 12–30, 6.0–12.0%"]
 }
+
+test "whatever number is entered, the fields then show the box that's in force" {
+  set_time_limit(120s)
+  tab = open_tab("/?show=box-20-30-60-120")
+  fields = ["First day of", "Last day of", "Least loss in", "Most loss in"].map(f => "{f} box 1")
+  for field in fields {
+    for text in ["7", "9.0", "12.46", "1e1", "-3", "99999999999999999999"] {
+      enter(tab, field, text)
+      shown = fields.map(name => tab.value(name).to_float() else panic("it isn't a number"))
+      days = if shown[0] == shown[1] { "Day {shown[0]}" } else { "Days {shown[0]}–{shown[1]}" }
+      expect boxes(tab) == ["Box 1: {days}, {shown[2].to_fixed(1)}–{shown[3].to_fixed(1)}%"]
+    }
+  }
+}
