@@ -46,7 +46,7 @@ view BoxFields(index: Size, box: Timebox) {
 }
 
 view DayField(label: Str, day: Int, on.set: F64) {
-  <input type="number" aria-label={label} value={day} on.change={on.set(F64(value))}/>
+  <input type="number" aria-label={label} value={F64(day)} on.change={on.set(value)}/>
 }
 
 view LossField(label: Str, loss: Int, on.set: F64) {
