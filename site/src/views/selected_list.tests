@@ -95,3 +95,13 @@ test "the file has every selected egg's own record, even while an outcome is pre
     })
   }
 }
+
+test "a search outlasts a look at the other list" {
+  tab = open_tab("/")
+  tab.click("Selected eggs (1,080)")
+  tab.type("Search these eggs", "Cleo C1")
+  wait(1s)
+  tab.click(css(".masthead button"))
+  tab.click("Selected eggs (1,080)")
+  expect tab.value("Search these eggs") == "Cleo C1"
+}
