@@ -36,8 +36,10 @@ fn row_for(egg: Egg) -> Row {
   }
 }
 
+// This is outside the view so that it lasts while the other list is showing.
+var query = Query { page_size: 10 }
+
 pub view SelectedList() {
-  var query = Query { page_size: 10 }
   live rows = board.selected.map(row_for)
   live columns = [
     column("id", "Egg", cell_class: "card-top"),

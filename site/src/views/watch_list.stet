@@ -36,8 +36,10 @@ fn row_for(warning: Warning) -> Row {
   }
 }
 
+// This is outside the view so that it lasts while the other list is showing.
+var query = Query { page_size: 10 }
+
 pub view WatchList() {
-  var query = Query { page_size: 10 }
   live ending = hatchery.corridor.on(final_day)
   live rows = hatchery.warnings.map(row_for).sorted_by(row => -@ending.distance_to(row.expected))
   live columns = [
