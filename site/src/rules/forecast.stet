@@ -20,8 +20,9 @@ spec fn trend_start(today: Int) -> Int {
 pub fn expected_loss(egg: Egg, day: Day) -> Int {
   require has_trend(egg) and day >= egg.age()
 
-  // It carries on the straight line from that weighing through today's, rounded toward today's by
-  // less than a hundredth of a percent. The shortfall is multiplied by the span, to keep it whole.
+  // It carries on the straight line from the trend's start through today's weighing, rounded toward
+  // today's by less than a hundredth of a percent. The shortfall is multiplied by the span, to keep
+  // it whole.
   spec today = egg.curve.size - 1
   spec span = today - trend_start(today)
   spec rise = egg.curve[today] - egg.curve[trend_start(today)]
