@@ -3,11 +3,12 @@ import browser
 import router
 import widgets/toasts
 import ./board
+import ./hatchery
 import ./rules/link
 import ./rules/selection { Selection }
 
 task open_link {
-  if link.read(word_in_address()) is some(linked) {
+  if selection_in_address() is some(linked) {
     board.begin_with(linked)
   } else {
     toasts.show("That link couldn’t be read, so every egg is selected.", kind: :warning)
@@ -25,7 +26,7 @@ action catch_up() {
 
   // A damaged link selects every egg, so it stays there to be mended until something else is
   // chosen.
-  while (link.read(word_in_address()) else Selection {}) != board.chosen {
+  while (selection_in_address() else Selection {}) != board.chosen {
     write_address()
 
     // A held arrow key makes changes faster than some browsers let an address change.
@@ -34,6 +35,8 @@ action catch_up() {
 }
 
 fn word_in_address() -> Text { router.query("show") else "" }
+
+fn selection_in_address() -> Selection? { link.read_for(hatchery.eggs, word_in_address()) }
 
 fn write_address() {
   word = link.write(board.chosen)

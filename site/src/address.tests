@@ -8,7 +8,7 @@ test "a link opens with its selection, which is nothing to undo" {
   expect boxes(tab) == ["Box 1: Days 20–22, 9.0–14.0%"] and tab.is_disabled("Undo")
   expect shows_just(
     tab,
-    all_eggs().filter(egg => egg.pen == :third and stays(egg, 20, 22, 900, 1400)),
+    all_eggs().filter(egg => egg.pen.number == 3 and stays(egg, 20, 22, 900, 1400)),
   )
 }
 

@@ -1,7 +1,7 @@
 // What the farmer has selected, and the eggs that this leaves.
 import extra/undo
 import ./hatchery
-import ./rules/egg { Outcome, Pen, Wait }
+import ./rules/egg { Outcome, PenNumber, Wait }
 import ./rules/selection { Picks, Place, Selection }
 import ./rules/timebox { Timebox }
 
@@ -75,7 +75,7 @@ fn toggled<T: Equal + Copy>(current: T?, pressed: T) -> T? {
 
 fn set_picks(next: Picks) { choose(Selection { ..@chosen, picks: next }) }
 
-pub fn toggle_pen(pen: Pen) { set_picks(Picks { ..@picks, pen: toggled(@picks.pen, pen) }) }
+pub fn toggle_pen(pen: PenNumber) { set_picks(Picks { ..@picks, pen: toggled(@picks.pen, pen) }) }
 
 pub fn toggle_wait(wait: Wait) {
   set_picks(Picks { ..@picks, wait: toggled(@picks.wait, wait) })

@@ -55,7 +55,7 @@ fn matches(egg: Egg, asked: Asked) -> Bool {
   }
 
   is_stored_so
-    and (asked.pen is none or asked.pen == Int(egg.pen) + 1)
+    and (asked.pen is none or asked.pen == egg.pen.number)
     and tray_name(egg).starts_with(asked.place)
 }
 

@@ -124,7 +124,7 @@ pub fn parents(egg: Egg) -> Text {
     "Amara & Bongo", "Bella & Duke", "Cleo & Kito", "Dot & Major", "Elsa & Rafi", "Fern & Otto",
     "Gigi & Tau", "Hazel & Zulu", "Imara & Pip",
   ]
-  pairs[Int(egg.pen)]
+  pairs[egg.pen.number - 1]
 }
 
 pub fn tray_name(egg: Egg) -> Text { "{egg.tray.incubator.name.upper_ascii()}{egg.tray.shelf}" }

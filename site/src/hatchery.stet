@@ -2,6 +2,7 @@
 import ./rules/corridor { Corridor }
 import ./rules/egg { Egg }
 import ./rules/forecast
+import ./rules/roster
 import ./rules/season
 import ./rules/tally { Tally }
 
@@ -9,6 +10,8 @@ const seed = 1
 
 pub live eggs = season.make(seed)
 pub live corridor = Corridor.find(@eggs) else panic("the made-up season has chicks in it")
+pub live pens = roster.pens(@eggs)
+pub live trays = roster.trays(@eggs)
 pub live tally = Tally.of(@eggs)
 pub live warnings = forecast.warnings(@eggs, @corridor)
 

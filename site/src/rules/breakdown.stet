@@ -1,5 +1,5 @@
 // Splits eggs among the rows of the linked charts, so that each egg is in exactly one row.
-import ./egg { Egg, Incubator, Pen, Tray, Wait, trays_per_incubator }
+import ./egg { Egg, Incubator, PenNumber, Tray, Wait, most_pens, trays_per_incubator }
 import ./tally { Tally }
 
 fn split(eggs: [Egg], row_count: Size, row_of: fn(Egg) -> Int) -> List<Tally> {
@@ -25,11 +25,11 @@ fn split(eggs: [Egg], row_count: Size, row_of: fn(Egg) -> Int) -> List<Tally> {
 
 pub fn by_pen(eggs: [Egg]) -> List<Tally> {
   claim result.sum(tally => tally.set) == eggs.size
-  claim every pen: Pen {
-    result[Int(pen)] == Tally.of(eggs.filter(egg => egg.pen == pen))
+  claim every pen: PenNumber {
+    result[pen - 1] == Tally.of(eggs.filter(egg => egg.pen.number == pen))
   }
 
-  split(eggs, Pen.all.size, egg => Int(egg.pen))
+  split(eggs, most_pens, egg => egg.pen.number - 1)
 }
 
 pub fn by_wait(eggs: [Egg]) -> List<Tally> {

@@ -2,7 +2,8 @@
 
 // Eggs are weighed daily until this day, when they move to the hatcher.
 pub const final_day = 40
-pub const trays_per_incubator = 6
+pub const most_pens = 30
+pub const trays_per_incubator = 12
 
 pub type Day = Int where 0 <= it <= final_day
 
@@ -21,18 +22,10 @@ pub table Outcome | label: Str {
   incubating      | "Incubating"
 }
 
+pub type PenNumber = Int where 1 <= it <= most_pens
+
 // Each breeding pen holds one pair, so an egg's pen gives its parents.
-pub table Pen | number: Int | hen: Str | cock: Str {
-  first       | 1           | "Amara"  | "Bongo"
-  second      | 2           | "Bella"  | "Duke"
-  third       | 3           | "Cleo"   | "Kito"
-  fourth      | 4           | "Dot"    | "Major"
-  fifth       | 5           | "Elsa"   | "Rafi"
-  sixth       | 6           | "Fern"   | "Otto"
-  seventh     | 7           | "Gigi"   | "Tau"
-  eighth      | 8           | "Hazel"  | "Zulu"
-  ninth       | 9           | "Imara"  | "Pip"
-}
+pub data Pen { key number: PenNumber, hen: Text, cock: Text }
 
 pub fn Pen.parents(self) -> Text { "{@hen} & {@cock}" }
 
@@ -40,11 +33,20 @@ pub table Incubator | letter: Str {
   a                 | "A"
   b                 | "B"
   c                 | "C"
+  d                 | "D"
+  e                 | "E"
+  f                 | "F"
 }
 
 // Trays are numbered from the top of their incubator.
 pub type Shelf = Int where 1 <= it <= trays_per_incubator
 pub data Tray { incubator: Incubator, shelf: Shelf }
+
+pub fn all_trays() -> List<Tray> {
+  Incubator.all.flat_map(incubator => {
+    List.filled_by(trays_per_incubator, i => Tray { incubator, shelf: i + 1 })
+  })
+}
 
 pub fn Tray.label(self) -> Text { "{@incubator.letter}{@shelf}" }
 

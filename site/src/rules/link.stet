@@ -1,17 +1,44 @@
 // Writes a selection as a word for the page's address, such as "box-10-14-30-60_pen-3_tray-C-1".
 // A box's losses are in tenths of a percent.
-import ./egg { Incubator, Pen, Shelf, Tray, Wait, final_day }
+import ./egg { Egg, Incubator, PenNumber, Shelf, Tray, Wait, final_day }
 import ./scale { top_loss }
 import ./selection { Picks, Place, Selection }
 import ./timebox { Timebox, loss_step }
 
-type Part = box(Timebox) | pen(Pen) | wait(Wait) | place(Place)
+type Part = box(Timebox) | pen(PenNumber) | wait(Wait) | place(Place)
 
 pub fn write(chosen: Selection) -> Text { parts_of(chosen).map(write_part).join("_") }
 
+// A link that names a pen, an incubator or a tray that the season lacks was made for other eggs.
+pub fn read_for(eggs: [Egg], text: Str) -> Selection? {
+  claim never panics
+  claim result
+    == if read(text) is some(chosen) and has_all_of(eggs, chosen.picks) {
+      some(chosen)
+    } else {
+      none
+    }
+
+  chosen = try read(text)
+  if chosen.picks.pen is some(pen) and not eggs.any(egg => egg.pen.number == pen) { return none }
+  if chosen.picks.place is some(place) and not eggs.any(egg => place.covers(egg.tray)) {
+    return none
+  }
+
+  chosen
+}
+
+spec fn has_all_of(eggs: [Egg], picks: Picks) -> Bool {
+  (picks.pen is none or any egg in eggs { picks.pen == egg.pen.number }) and match picks.place {
+    some(:incubator(incubator)) => any egg in eggs { egg.tray.incubator == incubator }
+    some(:tray(tray)) => any egg in eggs { egg.tray == tray }
+    none => true
+  }
+}
+
 // A link is followed in full or gives none, since a part of it would select other eggs than were
 // meant.
-pub fn read(text: Str) -> Selection? {
+fn read(text: Str) -> Selection? {
   claim never panics
   claim if result is some(chosen) and not text.is_empty() {
     every word in text.split('_').list() {
@@ -63,7 +90,7 @@ fn agree<T: Equal>(picks: [T]) -> Bool { picks.all(pick => pick == picks[picks.s
 fn write_part(part: Part) -> Text {
   match part {
     :box(box) => "box-{box.first_day}-{box.last_day}-{box.low / loss_step}-{box.high / loss_step}"
-    :pen(pen) => "pen-{pen.number}"
+    :pen(pen) => "pen-{pen}"
     :wait(wait) => "stored-{wait.name}"
     :place(:incubator(incubator)) => "incubator-{incubator.letter}"
     :place(:tray(tray)) => "tray-{tray.incubator.letter}-{tray.shelf}"
@@ -73,7 +100,7 @@ fn write_part(part: Part) -> Text {
 fn read_part(word: Str) -> Part? {
   match word.split('-').list() {
     ["box", first, last, low, high] => Part.box(try read_box(first, last, low, high))
-    ["pen", number] => Part.pen(try Pen.all.first_where(pen => number.to_int() == pen.number))
+    ["pen", number] => Part.pen(try PenNumber.of(try number.to_int()))
     ["stored", name] => Part.wait(try Wait.from_name(name))
     ["incubator", letter] => Part.place(:incubator(try read_incubator(letter)))
     ["tray", letter, shelf] => Part.place(:tray(try read_tray(letter, shelf)))

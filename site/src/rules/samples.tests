@@ -1,10 +1,10 @@
 // Small eggs for tests to work out by hand.
-import ./egg { Curve, Egg, Outcome, Tray, final_day }
+import ./egg { Curve, Egg, Outcome, Pen, Tray, final_day }
 
 pub fn egg_with(curve: List<Int>, outcome: Outcome = :hatched, id: Int = 1) -> Egg {
   Egg {
     id,
-    pen: :first,
+    pen: Pen { number: 1, hen: "Amara", cock: "Bongo" },
     stored_days: 2,
     week_set: 1,
     tray: Tray { incubator: :a, shelf: 1 },
@@ -22,4 +22,8 @@ pub fn steady_egg(
   id: Int = 1,
 ) -> Egg {
   egg_with(List.filled_by(age + 1, day => day * pace), outcome: outcome, id: id)
+}
+
+pub fn in_pen(number: Int) -> Egg {
+  Egg { ..steady_egg(35), pen: Pen { number, hen: "Nala", cock: "Rex" } }
 }

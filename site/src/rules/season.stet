@@ -2,7 +2,22 @@
 // and one with thick ones, a cock who's often infertile, a dry tray and a damp one, eggs that were
 // stored too long, and a humidifier that has failed twice.
 import random { Rng }
-import ./egg { Curve, Egg, Incubator, Loss, Outcome, Pen, Tray, final_day, trays_per_incubator }
+import ./egg { Curve, Egg, Incubator, Loss, Outcome, Pen, Tray, final_day }
+
+const pens: List<Pen> = [
+  Pen { number: 1, hen: "Amara", cock: "Bongo" },
+  Pen { number: 2, hen: "Bella", cock: "Duke" },
+  Pen { number: 3, hen: "Cleo", cock: "Kito" },
+  Pen { number: 4, hen: "Dot", cock: "Major" },
+  Pen { number: 5, hen: "Elsa", cock: "Rafi" },
+  Pen { number: 6, hen: "Fern", cock: "Otto" },
+  Pen { number: 7, hen: "Gigi", cock: "Tau" },
+  Pen { number: 8, hen: "Hazel", cock: "Zulu" },
+  Pen { number: 9, hen: "Imara", cock: "Pip" },
+]
+
+const incubators: List<Incubator> = [:a, :b, :c]
+const shelves = 6
 
 // Each week, one tray in each incubator is loaded.
 pub const weeks = 30
@@ -16,18 +31,18 @@ const hatch_day = 42
 const ideal_pace = 35.0
 const fastest_pace = 60.0
 
-table porosity(pen: Pen) -> F64 {
-  :third   => 1.27
-  :seventh => 0.76
-  :second  => 1.05
-  :ninth   => 0.96
-  else     => 1.0
+table porosity(pen: Int) -> F64 {
+  3    => 1.27
+  7    => 0.76
+  2    => 1.05
+  9    => 0.96
+  else => 1.0
 }
 
-table fertility(pen: Pen) -> F64 {
-  :fifth  => 0.48
-  :eighth => 0.78
-  else    => 0.88
+table fertility(pen: Int) -> F64 {
+  5    => 0.48
+  8    => 0.78
+  else => 0.88
 }
 
 // The top of C is beside the fan, and the bottom of A is over the water pan.
@@ -47,8 +62,8 @@ fn humidifier_fault(incubator: Incubator, date: Int) -> F64 {
 pub fn make(seed: Int) -> List<Egg> {
   var rng = random.new(seed), eggs = List<Egg>()
   for week in 1..=weeks {
-    for incubator in Incubator.all {
-      tray = Tray { incubator, shelf: (week - 1) % trays_per_incubator + 1 }
+    for incubator in incubators {
+      tray = Tray { incubator, shelf: (week - 1) % shelves + 1 }
       for _ in 0..eggs_per_load { eggs.push(make_egg(edit rng, eggs.size + 1, week, tray)) }
     }
   }
@@ -57,7 +72,7 @@ pub fn make(seed: Int) -> List<Egg> {
 }
 
 fn make_egg(edit rng: Rng, id: Int, week: Int, tray: Tray) -> Egg {
-  pen = Pen.all[rng.below(Pen.all.size)]
+  pen = pens[rng.below(pens.size)]
   stored_days = if rng.chance(0.55) { rng.between(1, 7) } else { rng.between(3, 15) }
   grams_at_set = (1480.0 + 110.0 * scatter(edit rng)).to_int_clamped(1100, 1900)
   date_set = 7 * (week - 1)
@@ -72,7 +87,7 @@ fn make_egg(edit rng: Rng, id: Int, week: Int, tray: Tray) -> Egg {
 }
 
 fn make_curve(edit rng: Rng, pen: Pen, tray: Tray, date_set: Int) -> Curve {
-  shell = porosity(pen) * (1.0 + 0.1 * scatter(edit rng))
+  shell = porosity(pen.number) * (1.0 + 0.1 * scatter(edit rng))
   usual_pace = ideal_pace * shell * dryness(tray.incubator, tray.shelf)
   crack_day = if rng.chance(0.03) { rng.between(6, 30) } else { final_day + 1 }
   var curve: List<Loss> = [0], loss = 0.0, drift = 0.0
@@ -89,7 +104,7 @@ fn make_curve(edit rng: Rng, pen: Pen, tray: Tray, date_set: Int) -> Curve {
 
 // The pen decides fertility, storage brings early deaths, and water loss brings late ones.
 fn fate(edit rng: Rng, pen: Pen, stored_days: Int, final_loss: Loss) -> Outcome {
-  if not rng.chance(fertility(pen)) { return :infertile }
+  if not rng.chance(fertility(pen.number)) { return :infertile }
   if rng.chance(0.04 + 0.045 * F64(max(stored_days - 7, 0))) { return :died_early }
   points_off = (F64(final_loss) - ideal_pace * F64(final_day)).abs() / 100.0
   risk = 0.04 + 0.24 * max(points_off - 2.0, 0.0)

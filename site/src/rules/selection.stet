@@ -1,5 +1,5 @@
 // Which eggs the farmer has asked to see, by drawing boxes and by picking from the linked charts.
-import ./egg { Egg, Incubator, Pen, Tray, Wait }
+import ./egg { Egg, Incubator, PenNumber, Tray, Wait }
 import ./timebox { Timebox }
 
 pub type Place = incubator(Incubator) | tray(Tray)
@@ -19,10 +19,10 @@ pub fn Place.label(self) -> Text {
 }
 
 // A pick that's none lets every egg through.
-pub data Picks { pen: Pen? = none, wait: Wait? = none, place: Place? = none }
+pub data Picks { pen: PenNumber? = none, wait: Wait? = none, place: Place? = none }
 
 pub fn Picks.allow(self, egg: Egg) -> Bool {
-  if @pen is some(pen) and egg.pen != pen { return false }
+  if @pen is some(pen) and egg.pen.number != pen { return false }
   if @wait is some(wait) and egg.wait() != wait { return false }
   if @place is some(place) and not place.covers(egg.tray) { return false }
 
@@ -47,7 +47,7 @@ pub fn inside(eggs: [Egg], boxes: [Timebox]) -> List<Egg> {
 }
 
 spec fn matches_picks(egg: Egg, picks: Picks) -> Bool {
-  (picks.pen is none or picks.pen == egg.pen)
+  (picks.pen is none or picks.pen == egg.pen.number)
     and (picks.wait is none or picks.wait == egg.wait())
     and (picks.place is none
       or picks.place == Place.tray(egg.tray)

@@ -1,4 +1,4 @@
-import ./samples { egg_with }
+import ./samples { egg_with, in_pen }
 
 const box = Timebox { first_day: 1, last_day: 3, low: 100, high: 300 }
 
@@ -34,14 +34,14 @@ test "picks narrow the eggs together" {
   plain = egg_with([0])
   tray = Tray { incubator: :b, shelf: 2 }
   eggs = [
-    Egg { ..plain, id: 1, pen: :third, tray },
-    Egg { ..plain, id: 2, pen: :third, stored_days: 13, tray: Tray { ..tray, shelf: 3 } },
+    Egg { ..in_pen(3), id: 1, tray },
+    Egg { ..in_pen(3), id: 2, stored_days: 13, tray: Tray { ..tray, shelf: 3 } },
     Egg { ..plain, id: 3, stored_days: 12, tray: Tray { ..tray, incubator: :c } },
   ]
   expect picked(eggs, Picks {}).size == 3
-  expect picked(eggs, Picks { pen: :third }).map(egg => egg.id) == [1, 2]
+  expect picked(eggs, Picks { pen: 3 }).map(egg => egg.id) == [1, 2]
   expect picked(eggs, Picks { wait: :long }).map(egg => egg.id) == [3]
   expect picked(eggs, Picks { place: :incubator(:b) }).map(egg => egg.id) == [1, 2]
   expect picked(eggs, Picks { place: :tray(tray) }).map(egg => egg.id) == [1]
-  expect picked(eggs, Picks { pen: :third, wait: :stale }).map(egg => egg.id) == [2]
+  expect picked(eggs, Picks { pen: 3, wait: :stale }).map(egg => egg.id) == [2]
 }

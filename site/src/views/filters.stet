@@ -12,8 +12,8 @@ fn add_box() {
 pub view Filters() {
   <div class="filters" role="group" aria-label="Boxes and picks" tabindex="-1">
     for index, box in board.boxes key index { <BoxFields index={index} box={box}/> }
-    if board.picks.pen is some(pen) {
-      <Pick label="Pen {pen.number}, {pen.parents()}" on.remove={board.toggle_pen(pen)}/>
+    if hatchery.pens.first_where(pen => board.picks.pen == pen.number) is some(pen) {
+      <Pick label="Pen {pen.number}, {pen.parents()}" on.remove={board.toggle_pen(pen.number)}/>
     }
     if board.picks.wait is some(wait) {
       <Pick label="Stored {wait.label} days" on.remove={board.toggle_wait(wait)}/>

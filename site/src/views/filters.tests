@@ -46,7 +46,7 @@ test "removing a box or a pick leaves the others" {
   expect tab.texts(css(".picked")) == ["Pen 3, Cleo & Kito"]
   expect shows_just(
     tab,
-    all_eggs().filter(egg => egg.pen == :third and stays(egg, 34, 38, 1400, 2200)),
+    all_eggs().filter(egg => egg.pen.number == 3 and stays(egg, 34, 38, 1400, 2200)),
   )
 }
 
@@ -62,7 +62,7 @@ test "each pick is named, and removing it lets go of that pick alone" {
   tab = open_tab("/?show=pen-5_stored-long_incubator-B")
   expect tab.texts(css(".picked")) == ["Pen 5, Elsa & Rafi", "Stored 10–12 days", "Incubator B"]
   tab.click("Remove Stored 10–12 days")
-  expect shows_just(tab, all_eggs().filter(egg => egg.pen == :fifth and egg.tray.incubator == :b))
+  expect shows_just(tab, all_eggs().filter(egg => egg.pen.number == 5 and egg.tray.incubator == :b))
   tab.click("Remove Pen 5, Elsa & Rafi")
   expect shows_just(tab, all_eggs().filter(egg => egg.tray.incubator == :b))
 }

@@ -106,7 +106,7 @@ test "only eggs that match the picks are counted as too young" {
   young.retain(egg => 4 <= egg.stored_days <= 6)
   expect tab.has_text(css(".remark"), left_out(young.size))
   tab.click(css("[data-pen='2']"))
-  young.retain(egg => egg.pen == :second)
+  young.retain(egg => egg.pen.number == 2)
   expect tab.has_text(css(".remark"), left_out(young.size))
 
   // None of the last three weeks' eggs is in a top tray.

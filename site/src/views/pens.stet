@@ -1,7 +1,7 @@
 // The selected eggs' parents.
 import ../board
+import ../hatchery
 import ../rules/breakdown
-import ../rules/egg { Pen }
 import ../rules/words
 import ./marks { Fertility, HatchRate, Stack }
 
@@ -15,14 +15,14 @@ pub view PensPanel() {
       <div class="headings note" aria-hidden="true">
         <span>"Hen & cock"</span><span>"Eggs"</span><span>"Fertility"</span><span>"Hatch"</span>
       </div>
-      for pen in Pen.all {
-        tally = @tallies[Int(pen)]
+      for pen in hatchery.pens {
+        tally = @tallies[pen.number - 1]
         <button
           class="plain pick pen"
           data-pen={pen.number}
           data-tip={words.outcomes(tally)}
-          aria-pressed={board.picks.pen == pen}
-          on.click={board.toggle_pen(pen)}
+          aria-pressed={board.picks.pen == pen.number}
+          on.click={board.toggle_pen(pen.number)}
         >
           <span class="parents"><small>"{pen.number}"</small>" {pen.parents()}"</span>
           <Stack tally={tally} longest={@longest}/>

@@ -19,7 +19,7 @@ fn in_waits(eggs: [Egg]) -> List<List<Egg>> {
 fn expect_pens_of(tab: BrowserTab, eggs: [Egg]) {
   rows = in_pens(eggs)
   expect tab.texts(css(".pen .parents"))
-    == in_pens(all_eggs()).map(row => "{Int(row[0].pen) + 1} {parents(row[0])}")
+    == in_pens(all_eggs()).map(row => "{row[0].pen.number} {parents(row[0])}")
   expect tab.texts(css(".pen .count")) == rows.map(row => "{row.size}")
   expect tab.texts(css(".pen .fertility b")) == rows.map(row => fertility(row))
   expect tab.texts(css(".pen .hatch-rate b")) == rows.map(row => hatch_rate(row))
@@ -85,7 +85,7 @@ test "the pen with an infertile cock is marked for fertility, and not for its ha
 
 test "a pick narrows the other charts but not its own, and a second press lets it go" {
   tab = open_tab("/")
-  third = all_eggs().filter(egg => egg.pen == :third)
+  third = all_eggs().filter(egg => egg.pen.number == 3)
   tab.click(css("[data-pen='3']"))
   tab.click(css("[data-wait=stale]"))
   expect shows_just(tab, third.filter(egg => egg.stored_days >= 13))

@@ -2,7 +2,7 @@
 import ../board
 import ../hatchery
 import ../rules/breakdown
-import ../rules/egg { Incubator, Tray, trays_per_incubator }
+import ../rules/egg { Incubator, Tray }
 import ../rules/season { eggs_per_load }
 import ../rules/selection { Place }
 import ../rules/tally { Tally }
@@ -20,12 +20,15 @@ pub view TraysPanel() {
       <p class="note">"Each row is a week’s eggs. Rates are chicks per fertile egg."</p>
     </header>
     <div class="cabinets">
-      for incubator in Incubator.all { <Cabinet incubator={incubator}/> }
+      for incubator in Incubator.all {
+        trays = hatchery.trays.filter(tray => tray.incubator == incubator)
+        if not trays.is_empty() { <Cabinet incubator={incubator} trays={trays}/> }
+      }
     </div>
   </section>
 }
 
-view Cabinet(incubator: Incubator) {
+view Cabinet(incubator: Incubator, trays: [Tray]) {
   live tally = @incubator_tallies[Int(incubator)]
 
   <div class="cabinet">
@@ -39,7 +42,7 @@ view Cabinet(incubator: Incubator) {
       <b>"Incubator {incubator.letter}"</b>
       <Score tally={@tally}/>
     </button>
-    for shelf in 1..=trays_per_incubator { <TrayRow tray={Tray { incubator, shelf }}/> }
+    for tray in trays key tray.shelf { <TrayRow tray={tray}/> }
   </div>
 }
 

@@ -33,7 +33,7 @@ test "incubators and trays are scored on the fertile eggs in the boxes" {
 test "the pen whose eggs are often infertile drags no incubator down" {
   tab = open_tab("/")
   tab.click(css("[data-pen='5']"))
-  fifth = all_eggs().filter(egg => egg.pen == :fifth)
+  fifth = all_eggs().filter(egg => egg.pen.number == 5)
   expect tab.count(css("ellipse.counted.infertile")) > 30
   expect_trays_of(tab, fifth)
   expect tab.count(css(".incubator .low")) == 0
