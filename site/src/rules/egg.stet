@@ -1,6 +1,6 @@
 // What the hatchery records about an egg.
 
-// Eggs are weighed daily until this day, when they move to the hatcher.
+// Eggs are weighed until this day, when they move to the hatcher.
 pub const final_day = 40
 pub const most_pens = 30
 pub const trays_per_incubator = 12
@@ -13,6 +13,14 @@ pub type Loss = Int where 0 <= it <= 10_000
 
 // The loss on each day, from day 0 to the latest weighing.
 pub type Curve = List<Loss> where 1 <= it.size <= final_day + 1
+
+pub type Grams = Int where 1 <= it <= 3000
+
+// The weight on each day from day 0 to the latest weighing, which is none if it wasn't weighed.
+pub type Weights = List<Grams?>
+  where 1 <= it.size <= final_day + 1 and it[0] is not none and it[it.size - 1] is not none
+
+pub fn first_weight(weights: Weights) -> Grams { weights[0] else panic("day 0 is weighed") }
 
 pub table Outcome | label: Str {
   hatched         | "Hatched"
@@ -73,10 +81,10 @@ pub data Egg {
   stored_days: Size,
   week_set: Int,
   tray: Tray,
-  grams_at_set: Size,
+  weights: Weights,
   curve: Curve,
   outcome: Outcome,
-}
+} where weights.size == curve.size
 
 // The day of the latest weighing.
 pub fn Egg.age(self) -> Day { @curve.size - 1 }
@@ -87,9 +95,9 @@ pub fn Egg.latest_loss(self) -> Loss {
   @curve[@age()]
 }
 
-pub fn Egg.latest_grams(self) -> Int {
-  (@grams_at_set * (10_000 - @latest_loss()) + 5_000) / 10_000
-}
+pub fn Egg.grams_at_set(self) -> Grams { first_weight(@weights) }
+
+pub fn Egg.latest_grams(self) -> Grams { @weights[@age()] else panic("its last day is weighed") }
 
 pub fn Egg.wait(self) -> Wait {
   // Each wait is the days that its label says.

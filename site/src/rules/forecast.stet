@@ -1,6 +1,7 @@
 // Where an incubating egg is heading, if it goes on losing water as it has for the past week.
 import ./corridor { Corridor, Side }
 import ./egg { Day, Egg, final_day }
+import ./weighing { weighing_by }
 
 // A younger egg is judged by all the days that it has had.
 pub const trend_days = 7
@@ -136,10 +137,12 @@ pub proof fn an_egg_that_has_lost_too_much_ends_above(egg: Egg, corridor: Corrid
   claim warning_for(egg, corridor)?.ending == Side.above
 }
 
-// This reads no weighing after `today`, so a replay can't gain from hindsight.
-spec fn was_heading_outside(egg: Egg, corridor: Corridor, today: Int) -> Bool {
+// This reads no weighing after `replayed`, so a replay can't gain from hindsight. The days since
+// the last one are left out too, as their losses are worked out from the next.
+spec fn was_heading_outside(egg: Egg, corridor: Corridor, replayed: Day) -> Bool {
+  today = weighing_by(egg.weights, replayed).0
   start = trend_start(today)
-  1 <= today < egg.curve.size and any day in today..=final_day {
+  today >= 1 and any day in today..=final_day {
     is_outside(
       egg.curve[today] + (egg.curve[today] - egg.curve[start]) * (day - today) / (today - start),
       corridor,
@@ -151,19 +154,26 @@ spec fn was_heading_outside(egg: Egg, corridor: Corridor, today: Int) -> Bool {
 // The finished eggs that would have been warned about on `day`, and those that wouldn't. Their
 // hatch rates show how much a warning is worth.
 pub fn replay(eggs: [Egg], corridor: Corridor, day: Day) -> (List<Egg>, List<Egg>) {
-  spec judged = eggs.filter(egg => egg.outcome != :incubating and day < egg.curve.size)
+  spec judged = eggs.filter(egg => egg.outcome != :incubating)
   claim result.0 == judged.filter(egg => was_heading_outside(egg, corridor, day))
   claim result.1 == judged.filter(egg => not was_heading_outside(egg, corridor, day))
 
   var warned = List<Egg>(), passed = List<Egg>()
   for at, egg in eggs {
-    spec done = eggs[..at].filter(other => other.outcome != :incubating and day < other.curve.size)
+    spec done = eggs[..at].filter(other => other.outcome != :incubating)
 
     invariant warned == done.filter(other => was_heading_outside(other, corridor, day))
     invariant passed == done.filter(other => not was_heading_outside(other, corridor, day))
 
-    if egg.outcome == :incubating or egg.age() < day { continue }
-    as_it_was = Egg { ..egg, curve: egg.curve[..day + 1], outcome: :incubating }
+    if egg.outcome == :incubating { continue }
+    days = weighing_by(egg.weights, day).0 + 1
+    as_it_was = Egg {
+      ..egg,
+      weights: egg.weights[..days],
+      curve: egg.curve[..days],
+      outcome: :incubating,
+    }
+
     prove is_heading_outside(as_it_was, corridor) == was_heading_outside(egg, corridor, day)
     if warning_for(as_it_was, corridor) is none { passed.push(egg) } else { warned.push(egg) }
   }

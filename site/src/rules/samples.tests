@@ -1,5 +1,6 @@
 // Small eggs for tests to work out by hand.
-import ./egg { Curve, Egg, Outcome, Pen, Tray, final_day }
+import ./egg { Curve, Egg, Outcome, Pen, Grams, Tray, final_day }
+import ./weighing
 
 pub fn egg_with(curve: List<Int>, outcome: Outcome = :hatched, id: Int = 1) -> Egg {
   Egg {
@@ -8,7 +9,7 @@ pub fn egg_with(curve: List<Int>, outcome: Outcome = :hatched, id: Int = 1) -> E
     stored_days: 2,
     week_set: 1,
     tray: Tray { incubator: :a, shelf: 1 },
-    grams_at_set: 1500,
+    weights: curve.map(loss => Grams.of(1500 - 1500 * loss / 10_000)),
     curve: curve.map(loss => loss),
     outcome,
   }
@@ -26,4 +27,11 @@ pub fn steady_egg(
 
 pub fn in_pen(number: Int) -> Egg {
   Egg { ..steady_egg(35), pen: Pen { number, hen: "Nala", cock: "Rex" } }
+}
+
+// Each weighing is a day and its grams, in order.
+pub fn weighed(weighings: [(Int, Int)], outcome: Outcome = :hatched, id: Int = 1) -> Egg {
+  var weights = List<Grams?>.filled(weighings[weighings.size - 1].0 + 1, none)
+  for (day, grams) in weighings { weights[day] = grams }
+  Egg { ..egg_with([0], outcome: outcome, id: id), weights, curve: weighing.curve_through(weights) }
 }

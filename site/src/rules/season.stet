@@ -2,7 +2,7 @@
 // and one with thick ones, a cock who's often infertile, a dry tray and a damp one, eggs that were
 // stored too long, and a humidifier that has failed twice.
 import random { Rng }
-import ./egg { Curve, Egg, Incubator, Loss, Outcome, Pen, Tray, final_day }
+import ./egg { Curve, Egg, Grams, Incubator, Loss, Outcome, Pen, Tray, final_day }
 
 const pens: List<Pen> = [
   Pen { number: 1, hen: "Amara", cock: "Bongo" },
@@ -83,7 +83,8 @@ fn make_egg(edit rng: Rng, id: Int, week: Int, tray: Tray) -> Egg {
     fate(edit rng, pen, stored_days, curve[final_day])
   }
 
-  Egg { id, pen, stored_days, week_set: week, tray, grams_at_set, curve, outcome }
+  weights = curve.map(loss => Grams.of((grams_at_set * (10_000 - loss) + 5_000) / 10_000))
+  Egg { id, pen, stored_days, week_set: week, tray, weights, curve, outcome }
 }
 
 fn make_curve(edit rng: Rng, pen: Pen, tray: Tray, date_set: Int) -> Curve {

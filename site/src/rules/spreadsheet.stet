@@ -19,7 +19,7 @@ pub fn write(eggs: [Egg]) -> Text {
 fn facts(egg: Egg) -> List<Text> {
   [
     "{egg.id}", egg.outcome.label, "{egg.pen.number}", egg.pen.hen, egg.pen.cock,
-    "{egg.stored_days}", "{egg.week_set}", egg.tray.label(), "{egg.grams_at_set}",
+    "{egg.stored_days}", "{egg.week_set}", egg.tray.label(), "{egg.grams_at_set()}",
   ]
 }
 

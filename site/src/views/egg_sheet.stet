@@ -1,5 +1,7 @@
 // Everything that's known about one egg.
+import fields
 import icons { Icon }
+import extra/data_table { Query, column }
 import widgets/dialog
 import ../board
 import ../hatchery
@@ -7,6 +9,7 @@ import ../rules/egg { Egg }
 import ../rules/questions
 import ../rules/selection { Selection }
 import ../rules/story
+import ../rules/words
 import ../spotted
 import ./plot { Axes, CorridorEdges, CorridorFill, Layer, Trace }
 
@@ -51,6 +54,7 @@ pub view EggSheet(egg: Egg) {
       <button class="primary" on.click={find_eggs_like(egg)}>
         "See how eggs like this one did"
       </button>
+      <Weighings egg={egg}/>
     </article>
   </dialog.Sheet>
 }
@@ -62,7 +66,40 @@ view Facts(egg: Egg) {
     <dt>"Breeding pen"</dt><dd>"{egg.pen.number}"</dd>
     <dt>"Stored for"</dt><dd>{egg.stored_days.with_noun("day", "days")}</dd>
     <dt>"Set in"</dt><dd>"Week {egg.week_set}, tray {egg.tray.label()}"</dd>
-    <dt>"Weight when set"</dt><dd>"{egg.grams_at_set.with_commas()} g"</dd>
+    <dt>"Weight when set"</dt><dd>"{egg.grams_at_set().with_commas()} g"</dd>
     <dt>"Weight on day {egg.age()}"</dt><dd>"{egg.latest_grams().with_commas()} g"</dd>
   </dl>
+}
+
+data Weighing { day: Int, grams: Int, lost: Int }
+
+Weighing is fields.Fields
+
+fn weighings_of(egg: Egg) -> List<Weighing> {
+  var rows = List<Weighing>()
+  for day, weight in egg.weights {
+    if weight is some(grams) { rows.push(Weighing { day, grams, lost: egg.curve[day] }) }
+  }
+
+  rows
+}
+
+view Weighings(egg: Egg) {
+  // One page has room for a weighing on every day.
+  var query = Query { page_size: 50 }
+  live rows = weighings_of(egg)
+  live columns = [column("day", "Day"), column("grams", "Weight"), column("lost", "Lost")]
+  live table =
+    data_table.table(@rows, row => "{row.day}", @columns, @query, on.query: @query = value)
+
+  <h3>{@rows.size.with_noun("weighing", "weighings")}</h3>
+  <data_table.Table table={@table} label="Weighings" cards={false}>
+    view cell(row, field) {
+      match field {
+        "grams" => "{row.grams.with_commas()} g"
+        "lost" => "{words.percent(row.lost)}"
+        else => "{row.day}"
+      }
+    }
+  </data_table.Table>
 }

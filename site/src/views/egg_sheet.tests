@@ -9,7 +9,7 @@ test "a row of the list opens its egg, with its parents, weights and forecast" {
   tab = open_tab("/")
   egg = all_eggs()[989]
   tab.click("Open egg 990")
-  grams = (F64(egg.grams_at_set) * (1.0 - F64(egg.curve[17]) / 10_000.0)).round()
+  grams = (F64(egg.grams_at_set()) * (1.0 - F64(egg.curve[17]) / 10_000.0)).round()
   expect tab.texts(css("dialog hgroup > *")) == ["Egg 990", "Incubating, day 17"]
   expect tab.texts(css("dialog dd")) == [
     "Cleo",
@@ -17,9 +17,10 @@ test "a row of the list opens its egg, with its parents, weights and forecast" {
     "3",
     egg.stored_days.with_noun("day", "days"),
     "Week 28, tray B4",
-    "{egg.grams_at_set.with_commas()} g",
+    "{egg.grams_at_set().with_commas()} g",
     "{grams.to_int_clamped(0, 9999).with_commas()} g",
   ]
+  expect tab.texts(css("dialog td:last-child")) == egg.curve.map(loss => percent(loss))
   expect tab.attribute(css("dialog .forecast"), "points")
     == List.filled_by(24, i => "{17 + i},{carried_on(egg, 17, 17 + i)}").join(" ")
   expect tab.attribute(css("dialog .trace"), "points")

@@ -89,7 +89,7 @@ test "the file has every selected egg's own record, even while an outcome is pre
   for i, egg in eggs {
     expect rows[i + 1][..9].join(",")
       == "{egg.id},{egg.outcome.label},{egg.pen.number},{parents(egg).replace(" & ", ",")},"
-        + "{egg.stored_days},{egg.week_set},{tray_name(egg)},{egg.grams_at_set}"
+        + "{egg.stored_days},{egg.week_set},{tray_name(egg)},{egg.grams_at_set()}"
     expect rows[i + 1][9..] == List.filled_by(41, day => {
       if egg.curve.get(day) is some(loss) { (F64(loss) / 100.0).to_fixed(2) } else { "" }
     })
