@@ -1,5 +1,6 @@
 // Splits eggs among the rows of the linked charts, so that each egg is in exactly one row.
-import ./egg { Egg, Incubator, PenNumber, Tray, Wait, most_pens, trays_per_incubator }
+import ./egg { Egg, Incubator, PenNumber, Tray, Wait, final_day, most_pens, trays_per_incubator }
+import ./ending { carried_loss, has_ending }
 import ./tally { Tally }
 
 fn split(eggs: [Egg], row_count: Size, row_of: fn(Egg) -> Int) -> List<Tally> {
@@ -69,7 +70,9 @@ pub const column_count = 9
 
 // The first and last columns also take whatever is beyond them.
 fn column_of(egg: Egg) -> Int {
-  ((egg.latest_loss() - least_loss) / column_width).clamp(0, column_count - 1)
+  require has_ending(egg)
+
+  ((carried_loss(egg, final_day) - least_loss) / column_width).clamp(0, column_count - 1)
 }
 
 spec fn is_in_column(loss: Int, column: Int) -> Bool {
@@ -77,14 +80,12 @@ spec fn is_in_column(loss: Int, column: Int) -> Bool {
 }
 
 pub fn by_final_loss(eggs: [Egg]) -> List<Tally> {
-  claim result.sum(tally => tally.set) == eggs.count(egg => egg.outcome != :incubating)
+  claim result.sum(tally => tally.set) == eggs.count(has_ending)
   claim every column in 0..9 {
     result[column] == Tally.of(
-      eggs
-        .filter(egg => egg.outcome != :incubating)
-        .filter(egg => is_in_column(egg.latest_loss(), column))
+      eggs.filter(has_ending).filter(egg => is_in_column(carried_loss(egg, final_day), column))
     )
   }
 
-  split(eggs.filter(egg => egg.outcome != :incubating), column_count, column_of)
+  split(eggs.filter(has_ending), column_count, column_of)
 }

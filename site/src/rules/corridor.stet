@@ -1,10 +1,12 @@
 // The corridor that successful eggs followed: on each day, the range that holds the middle nine
 // tenths of the eggs that hatched.
-import ./egg { Day, Egg, Loss, final_day }
+import ./egg { Day, Egg, final_day }
+import ./ending { carried_loss, has_ending }
 
 pub type Side = below | inside | above
 
-pub data Band { low: Loss, high: Loss } where low <= high
+// An egg that was putting on weight can be carried on to a loss that's below zero.
+pub data Band { low: Int, high: Int } where low <= high
 
 pub fn Band.side_of(self, loss: Int) -> Side {
   if loss < @low { :below } else if loss > @high { :above } else { :inside }
@@ -16,7 +18,7 @@ pub fn Band.middle(self) -> Int { (@low + @high) / 2 }
 pub fn Band.distance_to(self, loss: Int) -> Int { max(max(@low - loss, loss - @high), 0) }
 
 // The band leaves out at most a twentieth of the losses on each side, and no narrower one would.
-spec fn is_middle_of(band: Band, losses: [Loss]) -> Bool {
+spec fn is_middle_of(band: Band, losses: [Int]) -> Bool {
   20 * losses.count(loss => loss < band.low) <= losses.size
     and 20 * losses.count(loss => loss > band.high) <= losses.size
     and 20 * losses.count(loss => loss <= band.low) > losses.size
@@ -24,7 +26,7 @@ spec fn is_middle_of(band: Band, losses: [Loss]) -> Bool {
 }
 
 // The ends are left out so that one lucky chick can't widen the corridor.
-fn middle_band(losses: [Loss]) -> Band {
+fn middle_band(losses: [Int]) -> Band {
   require losses.size > 0
   claim is_middle_of(result, losses)
 
@@ -33,33 +35,38 @@ fn middle_band(losses: [Loss]) -> Band {
   Band { low: ordered[skipped], high: ordered[ordered.size - 1 - skipped] }
 }
 
-pub type Corridor { pub readonly bands: List<Band>, pub readonly chick_count: Size }
+pub type Corridor {
+  pub readonly bands: List<Band>,
+  pub readonly chick_count: Size,
+  // Each of its chicks' own curves reaches this day.
+  pub readonly weighed_until: Day,
+}
   claim @bands.size == final_day + 1
 
-// There's no corridor until an egg with a whole curve has hatched.
+// There's no corridor until an egg that was weighed near the end has hatched.
 pub fn Corridor.find(eggs: [Egg]) -> Corridor? {
-  spec hatched = eggs.filter(egg => egg.outcome == :hatched and egg.curve.size > final_day)
+  spec hatched = eggs.filter(egg => egg.outcome == :hatched and has_ending(egg))
   claim (result is none) == hatched.is_empty()
   claim if result is some(corridor) { corridor.chick_count == hatched.size }
   claim if result is some(corridor) {
     every day in 0..=final_day {
-      is_middle_of(corridor.bands[day], hatched.map(egg => egg.curve[day]))
+      is_middle_of(corridor.bands[day], hatched.map(egg => carried_loss(egg, day)))
     }
   }
 
-  chicks = eggs.filter(egg => egg.outcome == :hatched and egg.age() == final_day)
-  if chicks.is_empty() { return none }
+  chicks = eggs.filter(egg => egg.outcome == :hatched and has_ending(egg))
+  weighed_until = try chicks.map(chick => chick.age()).min()
   var bands = List<Band>()
   for day in 0..=final_day {
     invariant bands.size == day
     invariant every done in 0..day {
-      is_middle_of(bands[done], chicks.map(egg => egg.curve[done]))
+      is_middle_of(bands[done], chicks.map(egg => carried_loss(egg, done)))
     }
 
-    bands.push(middle_band(chicks.map(chick => chick.curve[day])))
+    bands.push(middle_band(chicks.map(chick => carried_loss(chick, day))))
   }
 
-  Corridor { bands, chick_count: chicks.size }
+  Corridor { bands, chick_count: chicks.size, weighed_until }
 }
 
 pub fn Corridor.on(self, day: Day) -> Band { @bands[day] }
@@ -68,13 +75,13 @@ pub fn Corridor.on(self, day: Day) -> Band { @bands[day] }
 pub fn Corridor.ended(self, side: Side, eggs: [Egg]) -> List<Egg> {
   spec last = @bands[final_day]
   claim result == eggs.filter(
-    egg => egg.outcome != :incubating and match side {
-      :below => egg.latest_loss() < last.low
-      :inside => last.low <= egg.latest_loss() <= last.high
-      :above => egg.latest_loss() > last.high
+    egg => has_ending(egg) and match side {
+      :below => carried_loss(egg, final_day) < last.low
+      :inside => last.low <= carried_loss(egg, final_day) <= last.high
+      :above => carried_loss(egg, final_day) > last.high
     }
   )
 
   band = @on(final_day)
-  eggs.filter(egg => egg.outcome != :incubating and band.side_of(egg.latest_loss()) == side)
+  eggs.filter(egg => has_ending(egg) and band.side_of(carried_loss(egg, final_day)) == side)
 }

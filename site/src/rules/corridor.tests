@@ -1,4 +1,4 @@
-import ./samples { steady_egg }
+import ./samples { steady_egg, weighed }
 
 test "the corridor leaves out the two driest and two wettest of forty chicks" {
   chicks = List.filled_by(40, i => steady_egg(11 + i * 7 % 40))
@@ -19,4 +19,16 @@ test "a band's edges are inside it" {
   band = Band { low: 10, high: 20 }
   expect [9, 10, 20, 21].map(loss => band.side_of(loss)) == [:below, :inside, :inside, :above]
   expect [7, 10, 20, 24].map(loss => band.distance_to(loss)) == [3, 0, 0, 4]
+}
+
+test "a chick is carried on into the corridor from day 35, and one that stopped sooner is left out" {
+  eggs = [steady_egg(30), steady_egg(40, age: 35), steady_egg(60, age: 34)]
+  corridor = Corridor.find(eggs) else panic("there are chicks")
+  expect corridor.chick_count == 2 and corridor.on(40) == Band { low: 1200, high: 1600 }
+  expect Side.all.map(side => corridor.ended(side, eggs).size) == [0, 2, 0]
+}
+
+test "chicks that were putting on weight can take the corridor below zero" {
+  corridor = Corridor.find([weighed([(0, 1000), (28, 930), (35, 1000)])]) else panic("no chicks")
+  expect corridor.on(40) == Band { low: -500, high: -500 }
 }

@@ -13,11 +13,13 @@ pub table Question | label: Str {
 }
 
 pub fn Question.boxes(self, corridor: Corridor) -> List<Timebox> {
-  too_dry = between(35, 38, around(corridor, 35, 35).high, top_loss)
+  // A box that went past the last weighings would hold no egg.
+  late = min(38, corridor.weighed_until)
+  too_dry = between(35, late, around(corridor, 35, 35).high, top_loss)
   match self {
     :too_dry => [too_dry]
-    :too_wet => [between(35, 38, 0, around(corridor, 38, 38).low)]
-    :on_course => [10, 20, 30, 38].map(day => around(corridor, day - 1, day))
+    :too_wet => [between(35, late, 0, around(corridor, late, late).low)]
+    :on_course => [10, 20, 30, late].map(day => around(corridor, day - 1, day))
     :went_wrong => [around(corridor, 9, 10), too_dry]
   }
 }

@@ -74,20 +74,26 @@ spec fn was_weighed_outside(egg: Egg, boxes: [Timebox]) -> Bool {
   }
 }
 
-// The eggs that are left out only because they're too young: they've kept to every box so far, but
-// haven't reached the end of one.
+// The incubating eggs that are left out only because they're too young: they've kept to every box
+// so far, but haven't reached the end of one.
 pub fn count_too_young(eggs: [Egg], boxes: [Timebox]) -> Size {
-  claim result
-    == eggs.count(egg => not stays_within_all(egg, boxes) and not was_weighed_outside(egg, boxes))
+  claim result == eggs.count(egg => {
+    egg.outcome == :incubating
+      and not stays_within_all(egg, boxes)
+      and not was_weighed_outside(egg, boxes)
+  })
 
   eggs.count(egg => {
-    boxes.any(box => egg.age() < box.last_day) and boxes.all(box => has_kept_to(egg, box))
+    egg.outcome == :incubating
+      and boxes.any(box => egg.age() < box.last_day)
+      and boxes.all(box => has_kept_to(egg, box))
   })
 }
 
-// An egg that has been weighed to the end is never put down as too young.
+// An egg that's finished, or has been weighed to the end, is never put down as too young.
 pub proof fn no_finished_egg_is_too_young(eggs: [Egg], boxes: [Timebox]) {
-  claim count_too_young(eggs, boxes) <= eggs.count(egg => egg.curve.size <= 40)
+  claim count_too_young(eggs, boxes)
+    <= eggs.count(egg => egg.outcome == :incubating and egg.curve.size <= 40)
 }
 
 fn has_kept_to(egg: Egg, box: Timebox) -> Bool {

@@ -24,10 +24,11 @@ test "an egg has to stay in every box, and with no boxes every egg is kept" {
   expect is_kept([0], [])
 }
 
-test "an egg that hasn't reached the end of a box is left out, and counted as too young" {
+test "an egg that hasn't reached the end of a box is left out, and too young if incubating" {
   expect not is_kept([0, 100, 200], [box])
   curves: List<List<Int>> = [[0], [0, 100, 200], [0, 100, 400], [0, 100, 200, 300]]
-  expect count_too_young(curves.map(curve => egg_with(curve)), [box]) == 2
+  expect count_too_young(curves.map(curve => egg_with(curve, outcome: :incubating)), [box]) == 2
+  expect count_too_young(curves.map(curve => egg_with(curve, outcome: :died_early)), [box]) == 0
 }
 
 test "picks narrow the eggs together" {

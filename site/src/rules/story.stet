@@ -1,6 +1,7 @@
 // Tells one egg's course in a sentence or two.
 import ./corridor { Corridor }
 import ./egg { Egg, final_day }
+import ./ending { carried_loss, has_ending }
 import ./forecast { Warning, trend_days }
 import ./words
 
@@ -8,17 +9,30 @@ pub fn tell(egg: Egg, corridor: Corridor) -> Text {
   if egg.outcome != :incubating { return looking_back(egg, corridor) }
   if not forecast.has_trend(egg) { return "It was set today, so it gets a forecast tomorrow." }
   pace = if egg.age() < trend_days { "its pace so far" } else { "this past week’s pace" }
-  ending = "At {pace} it will have lost "
+  outlook = "At {pace} it will have lost "
     + "{words.percent(forecast.expected_loss(egg, final_day))} by day {final_day}."
-  warning = forecast.warning_for(egg, corridor) else return "It’s on course. {ending}"
-  "{leaving(warning)} {ending} {advice(warning)}"
+  warning = forecast.warning_for(egg, corridor) else return "It’s on course. {outlook}"
+  "{leaving(warning)} {outlook} {advice(warning)}"
 }
 
 fn looking_back(egg: Egg, corridor: Corridor) -> Text {
-  side = corridor.on(egg.age()).side_of(egg.latest_loss())
-  course = "It lost {words.percent(egg.latest_loss())}, and ended {side.name} the corridor."
+  course = whole_course(egg, corridor)
   if egg.outcome != :infertile { return course }
   "{course} It was never fertile, so it doesn’t count against its incubator."
+}
+
+// This puts an egg on the same side as the corridor's panel does.
+fn whole_course(egg: Egg, corridor: Corridor) -> Text {
+  lost = words.percent(egg.latest_loss())
+  stopped = "It was last weighed on day {egg.age()}, when it had lost {lost}."
+  if not has_ending(egg) {
+    return "{stopped} That’s too soon to say where it would have ended."
+  }
+
+  final_loss = carried_loss(egg, final_day)
+  ended = "ended {corridor.on(final_day).side_of(final_loss).name} the corridor"
+  if egg.age() == final_day { return "It lost {lost}, and {ended}." }
+  "{stopped} Carried on to day {final_day}, that’s {words.percent(final_loss)}, so it {ended}."
 }
 
 fn leaving(warning: Warning) -> Text {

@@ -38,3 +38,15 @@ test "the advice goes by where an egg will end, and not by where it is today" {
     == "It’s above the corridor now. At this past week’s pace it will have lost 14.00% by day 40. "
       + "That’s inside the corridor, so just keep an eye on it."
 }
+
+test "an egg that stopped early says when, and has a side only if it's carried on" {
+  expect told(steady_egg(10, outcome: :died_early, age: 34))
+    == "It was last weighed on day 34, when it had lost 3.40%. That’s too soon to say where it "
+      + "would have ended."
+
+  // It's inside on day 35, and leaves after that.
+  quickened = List.filled_by(36, day => 35 * day + 24 * max(day - 28, 0))
+  expect told(egg_with(quickened))
+    == "It was last weighed on day 35, when it had lost 13.93%. Carried on to day 40, that’s "
+      + "16.88%, so it ended above the corridor."
+}

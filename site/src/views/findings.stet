@@ -3,6 +3,7 @@ import ../hatchery
 import ../rules/breakdown { column_count, column_width, least_loss }
 import ../rules/corridor { Side }
 import ../rules/egg { Egg, final_day }
+import ../rules/ending { carried_from, carried_loss, has_ending }
 import ../rules/forecast
 import ../rules/scale
 import ../rules/tally { Tally, enough_eggs }
@@ -11,19 +12,20 @@ import ../rules/words
 const replay_day = 21
 
 pub view CorridorPanel() {
-  live ending = hatchery.corridor.on(final_day)
+  live last_band = hatchery.corridor.on(final_day)
 
   <section class="panel" aria-label="The corridor">
     <h2>"The corridor"</h2>
     <p id="corridor-summary">
       "On each day it holds the middle nine tenths of the {hatchery.corridor.chick_count} eggs that "
       "hatched. By day {final_day} it runs from "
-      <b>{words.percent(@ending.low)}</b>" to "<b>{words.percent(@ending.high)}</b>"."
+      <b>{words.percent(@last_band.low)}</b>" to "<b>{words.percent(@last_band.high)}</b>"."
     </p>
     <div class="parts">
       <div>
         <h3>"Hatch rate by weight lost at day {final_day}"</h3>
         <RateColumns/>
+        <Stopped/>
       </div>
       <div>
         <Endings/>
@@ -31,6 +33,24 @@ pub view CorridorPanel() {
       </div>
     </div>
   </section>
+}
+
+view Stopped() {
+  live carried = hatchery.eggs.count(egg => has_ending(egg) and egg.age() < final_day)
+  live too_soon = ending.count_stopped_too_soon(hatchery.eggs)
+
+  if @carried > 0 {
+    <p id="carried" class="note">
+      "Carried on to day {final_day}, as a forecast would be: {words.eggs(@carried)} last weighed on "
+      "day {carried_from} to {final_day - 1}."
+    </p>
+  }
+  if @too_soon > 0 {
+    <p id="too-soon" class="note">
+      "{words.eggs(@too_soon)} stopped too soon, before day {carried_from}, to count in the corridor "
+      "or the rates by loss at day {final_day}."
+    </p>
+  }
 }
 
 view Endings() {
@@ -56,22 +76,40 @@ view Replay() {
   </dl>
 }
 
-fn place_of(loss: Int) -> F64 { scale.length(loss - least_loss, column_width * column_count) }
+const most_loss = least_loss + column_width * column_count
+
+// The shading stops at the ends of the columns, though the corridor may not.
+fn place_of(loss: Int) -> F64 {
+  scale.length(loss.clamp(least_loss, most_loss) - least_loss, most_loss - least_loss)
+}
+
+// The first and last columns say so when they've taken a loss that's beyond them.
+fn column_label(column: Int, losses: [Int]) -> Text {
+  from = (least_loss + column * column_width) / 100
+  to = from + column_width / 100
+  if column == 0 and losses.any(loss => loss < least_loss) { return "Under {to}%" }
+  if column == column_count - 1 and losses.any(loss => loss > most_loss) {
+    return "{from}% or more"
+  }
+
+  "{from}–{to}%"
+}
 
 view RateColumns() {
-  live ending = hatchery.corridor.on(final_day)
+  live last_band = hatchery.corridor.on(final_day)
   live tallies = breakdown.by_final_loss(hatchery.eggs)
+  live losses = hatchery.eggs.filter(has_ending).map(egg => carried_loss(egg, final_day))
 
   <div class="rate-columns">
     <div
       class="shade"
-      style.left="{place_of(@ending.low)}%"
-      style.right="{100.0 - place_of(@ending.high)}%"
+      style.left="{place_of(@last_band.low)}%"
+      style.right="{100.0 - place_of(@last_band.high)}%"
     ></div>
     for i, tally in @tallies key i {
       from = (least_loss + i * column_width) / 100
       rate = tally.hatch_rate()
-      tip = "{from}–{from + column_width / 100}%: {tally.hatched} of {tally.fertile()} hatched"
+      tip = "{column_label(i, @losses)}: {tally.hatched} of {tally.fertile()} hatched"
       <div
         class="column"
         class.shaky={tally.fertile() < enough_eggs}
