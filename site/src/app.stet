@@ -51,7 +51,12 @@ view Page() {
         "the chick. This season is made up."
       </p>
       <button on.click={show_warnings()}>
-        <Icon name={icons.triangle_alert}/>"{words.eggs(hatchery.warnings.size)} heading off course"
+        <Icon name={icons.triangle_alert}/>
+        if hatchery.corridor is none {
+          "Too few chicks for warnings"
+        } else {
+          "{words.eggs(hatchery.warnings.size)} heading off course"
+        }
       </button>
     </header>
     <div class="top">

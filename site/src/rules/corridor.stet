@@ -43,10 +43,12 @@ pub type Corridor {
 }
   claim @bands.size == final_day + 1
 
-// There's no corridor until an egg that was weighed near the end has hatched.
+pub const least_chicks = 20
+
+// There's no corridor until enough eggs that were weighed near the end have hatched.
 pub fn Corridor.find(eggs: [Egg]) -> Corridor? {
   spec hatched = eggs.filter(egg => egg.outcome == :hatched and has_ending(egg))
-  claim (result is none) == hatched.is_empty()
+  claim (result is none) == (hatched.size < 20)
   claim if result is some(corridor) { corridor.chick_count == hatched.size }
   claim if result is some(corridor) {
     every day in 0..=final_day {
@@ -55,7 +57,8 @@ pub fn Corridor.find(eggs: [Egg]) -> Corridor? {
   }
 
   chicks = eggs.filter(egg => egg.outcome == :hatched and has_ending(egg))
-  weighed_until = try chicks.map(chick => chick.age()).min()
+  if chicks.size < least_chicks { return none }
+  weighed_until = chicks.map(chick => chick.age()).min() else panic("there are chicks")
   var bands = List<Band>()
   for day in 0..=final_day {
     invariant bands.size == day

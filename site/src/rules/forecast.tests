@@ -1,9 +1,7 @@
-import ./samples { egg_with, steady_egg, weighed }
+import ./samples { corridor_of, egg_with, steady_egg, weighed }
 
 // This runs from 0.30% to 0.40% a day.
-fn wedge() -> Corridor {
-  Corridor.find([steady_egg(30), steady_egg(40)]) else panic("no chicks")
-}
+fn wedge() -> Corridor { corridor_of([steady_egg(30), steady_egg(40)]) }
 
 // An incubating egg on day 17, whose pace changed a week ago.
 fn changed_pace(before: Int, since: Int) -> Egg {

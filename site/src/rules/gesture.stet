@@ -53,8 +53,9 @@ spec fn are_days_free(boxes: [Timebox], first_day: Int, last_day: Int) -> Bool {
   every box in boxes { box.last_day < first_day or box.first_day > last_day }
 }
 
-// A box that's added without a pointer sits on the corridor, where most eggs are.
-pub fn next_box(corridor: Corridor, boxes: [Timebox]) -> Timebox {
+// A box that's added without a pointer sits on the corridor, where most eggs are. If there's no
+// corridor, it's as tall as the chart.
+pub fn next_box(corridor: Corridor?, boxes: [Timebox]) -> Timebox {
   // It covers no other box, as long as one of its usual places is free.
   claim if any day in starting_days { are_days_free(boxes, day, day + 3) } {
     are_days_free(boxes, result.first_day, result.last_day)
@@ -65,7 +66,8 @@ pub fn next_box(corridor: Corridor, boxes: [Timebox]) -> Timebox {
   })
 
   first_day = least_crowded else panic("there are starting days")
-  around(corridor, first_day, first_day + 3)
+  known = corridor else return between(first_day, first_day + 3, 0, top_loss)
+  around(known, first_day, first_day + 3)
 }
 
 // A box that's pushed against the chart's edge stops there, and keeps its size.

@@ -1,4 +1,4 @@
-import ./samples { steady_egg }
+import ./samples { corridor_of, steady_egg }
 
 const box = Timebox { first_day: 10, last_day: 14, low: 300, high: 600 }
 
@@ -45,6 +45,8 @@ test "a typed edge is snapped, kept on the chart, and pushes its opposite along"
 }
 
 test "a box around the corridor is rounded outward" {
-  corridor = Corridor.find([steady_egg(31), steady_egg(39)]) else panic("there are chicks")
+  corridor = corridor_of([steady_egg(31), steady_egg(39)])
   expect around(corridor, 12, 16) == Timebox { first_day: 12, last_day: 16, low: 370, high: 630 }
 }
+
+expect next_box(none, []) == Timebox { first_day: 12, last_day: 15, low: 0, high: 2400 }

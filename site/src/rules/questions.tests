@@ -1,5 +1,5 @@
 import ./selection
-import ./samples { steady_egg }
+import ./samples { corridor_of, steady_egg }
 
 test "the gates for eggs like one are halfway along its curve, and at its end" {
   expect like(steady_egg(50, outcome: :incubating, age: 17)) == [
@@ -9,7 +9,7 @@ test "the gates for eggs like one are halfway along its curve, and at its end" {
 }
 
 test "the examples find eggs in a season whose weighings stop on day 35" {
-  corridor = Corridor.find([30, 40].map(pace => steady_egg(pace, age: 35))) else panic("no chicks")
+  corridor = corridor_of([30, 40].map(pace => steady_egg(pace, age: 35)))
   eggs = [20, 35, 50].map(pace => steady_egg(pace, age: 35, id: pace))
   for (question, id) in [(Question.too_wet, 20), (Question.on_course, 35), (Question.too_dry, 50)] {
     expect selection.inside(eggs, question.boxes(corridor)).map(egg => egg.id) == [id]

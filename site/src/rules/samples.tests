@@ -1,4 +1,5 @@
 // Small eggs for tests to work out by hand.
+import ./corridor { Corridor }
 import ./egg { Curve, Egg, Outcome, Pen, Grams, Tray, final_day }
 import ./weighing
 
@@ -34,4 +35,12 @@ pub fn weighed(weighings: [(Int, Int)], outcome: Outcome = :hatched, id: Int = 1
   var weights = List<Grams?>.filled(weighings[weighings.size - 1].0 + 1, none)
   for (day, grams) in weighings { weights[day] = grams }
   Egg { ..egg_with([0], outcome: outcome, id: id), weights, curve: weighing.curve_through(weights) }
+}
+
+// Twenty copies of each egg, so that even one chick is enough for a corridor.
+pub fn twenty_of_each(eggs: [Egg]) -> List<Egg> { eggs.flat_map(egg => List.filled(20, egg)) }
+
+// A corridor whose edges are the curves of the wettest and the driest chicks.
+pub fn corridor_of(eggs: [Egg]) -> Corridor {
+  Corridor.find(twenty_of_each(eggs)) else panic("there are chicks")
 }

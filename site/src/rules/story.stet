@@ -5,32 +5,37 @@ import ./ending { carried_loss, has_ending }
 import ./forecast { Warning, trend_days }
 import ./words
 
-pub fn tell(egg: Egg, corridor: Corridor) -> Text {
+pub fn tell(egg: Egg, corridor: Corridor?) -> Text {
   if egg.outcome != :incubating { return looking_back(egg, corridor) }
-  if not forecast.has_trend(egg) { return "It was set today, so it gets a forecast tomorrow." }
+  if not forecast.has_trend(egg) {
+    return "It has only its first weighing, so it can’t be judged yet."
+  }
+
   pace = if egg.age() < trend_days { "its pace so far" } else { "this past week’s pace" }
   outlook = "At {pace} it will have lost "
     + "{words.percent(forecast.expected_loss(egg, final_day))} by day {final_day}."
-  warning = forecast.warning_for(egg, corridor) else return "It’s on course. {outlook}"
+  known = corridor else return "{outlook} There’s no corridor to judge it by."
+  warning = forecast.warning_for(egg, known) else return "It’s on course. {outlook}"
   "{leaving(warning)} {outlook} {advice(warning)}"
 }
 
-fn looking_back(egg: Egg, corridor: Corridor) -> Text {
+fn looking_back(egg: Egg, corridor: Corridor?) -> Text {
   course = whole_course(egg, corridor)
   if egg.outcome != :infertile { return course }
   "{course} It was never fertile, so it doesn’t count against its incubator."
 }
 
 // This puts an egg on the same side as the corridor's panel does.
-fn whole_course(egg: Egg, corridor: Corridor) -> Text {
+fn whole_course(egg: Egg, corridor: Corridor?) -> Text {
   lost = words.percent(egg.latest_loss())
   stopped = "It was last weighed on day {egg.age()}, when it had lost {lost}."
   if not has_ending(egg) {
     return "{stopped} That’s too soon to say where it would have ended."
   }
 
+  known = corridor else return stopped
   final_loss = carried_loss(egg, final_day)
-  ended = "ended {corridor.on(final_day).side_of(final_loss).name} the corridor"
+  ended = "ended {known.on(final_day).side_of(final_loss).name} the corridor"
   if egg.age() == final_day { return "It lost {lost}, and {ended}." }
   "{stopped} Carried on to day {final_day}, that’s {words.percent(final_loss)}, so it {ended}."
 }

@@ -1,9 +1,7 @@
 import ./egg { Outcome }
-import ./samples { egg_with, steady_egg }
+import ./samples { corridor_of, egg_with, steady_egg }
 
-fn told(egg: Egg) -> Text {
-  tell(egg, Corridor.find([steady_egg(30), steady_egg(40)]) else panic("there are chicks"))
-}
+fn told(egg: Egg) -> Text { tell(egg, corridor_of([steady_egg(30), steady_egg(40)])) }
 
 test "a finished egg's story says where it ended" {
   expect told(steady_egg(45, outcome: :died_late))
@@ -12,7 +10,8 @@ test "a finished egg's story says where it ended" {
 }
 
 test "an incubating egg's story says where it's heading, and what would help" {
-  expect told(steady_egg(60, outcome: :incubating, age: 0)).starts_with("It was set today")
+  expect told(steady_egg(60, outcome: :incubating, age: 0))
+    .starts_with("It has only its first weighing")
   expect told(steady_egg(60, outcome: :incubating, age: 3))
     == "It’s above the corridor now. At its pace so far it will have lost 24.00% by day 40. "
       + "Damper air would slow its loss."
@@ -49,4 +48,11 @@ test "an egg that stopped early says when, and has a side only if it's carried o
   expect told(egg_with(quickened))
     == "It was last weighed on day 35, when it had lost 13.93%. Carried on to day 40, that’s "
       + "16.88%, so it ended above the corridor."
+}
+
+test "without a corridor, no egg is said to be on course, or on any side" {
+  expect tell(steady_egg(35, outcome: :incubating, age: 10), none)
+    == "At this past week’s pace it will have lost 14.00% by day 40. There’s no corridor to judge "
+      + "it by."
+  expect tell(steady_egg(35), none) == "It was last weighed on day 40, when it had lost 14.00%."
 }

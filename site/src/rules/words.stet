@@ -1,6 +1,7 @@
 // How the page writes its numbers.
-import ./corridor { Side }
+import ./corridor { Side, least_chicks }
 import ./egg { Outcome }
+import ./ending { carried_from }
 import ./forecast { Warning }
 import ./tally { Rate, Tally }
 import ./timebox { Timebox }
@@ -21,6 +22,11 @@ pub fn outcomes(tally: Tally) -> Text {
   present = Outcome.all.filter(outcome => tally.count(outcome) > 0)
   counts = present.map(outcome => "{tally.count(outcome)} {outcome.label.lower_ascii()}")
   "{eggs(tally.set)} set: {counts.join(", ")}"
+}
+
+pub fn no_corridor() -> Text {
+  "There’s no corridor, so no egg can be warned about. It needs {least_chicks} chicks to make it "
+    + "from, each weighed on day {carried_from} or later."
 }
 
 pub fn heading(warning: Warning) -> Text {

@@ -3,6 +3,7 @@ import icons { Icon }
 import ../address
 import ../board
 import ../hatchery
+import ../rules/corridor { Corridor }
 import ../rules/egg { Egg }
 import ../rules/questions { Question }
 import ../rules/scale
@@ -17,7 +18,7 @@ pub view CurvesPanel() {
   <section id="curves" class="panel" aria-label="Weight lost">
     <header>
       <h2>"Weight lost since setting"</h2>
-      <Questions/>
+      if hatchery.corridor is some(corridor) { <Questions corridor={corridor}/> }
       <Tools/>
     </header>
     <Axes class="chart">
@@ -33,16 +34,18 @@ pub view CurvesPanel() {
     </Axes>
     <footer>
       <Filters/>
-      <p class="note key"><span></span>"The corridor that hatched eggs followed"</p>
+      if hatchery.corridor is not none {
+        <p class="note key"><span></span>"The corridor that hatched eggs followed"</p>
+      }
     </footer>
   </section>
 }
 
-view Questions() {
+view Questions(corridor: Corridor) {
   <div class="questions" role="group" aria-label="Examples">
     <span class="note">"Try"</span>
     for question in Question.all {
-      example = Selection { boxes: question.boxes(hatchery.corridor) }
+      example = Selection { boxes: question.boxes(corridor) }
       <button
         class="plain question"
         aria-pressed={board.boxes == example.boxes}

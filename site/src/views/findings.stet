@@ -1,7 +1,7 @@
 // What the whole season says about the corridor, and about the warnings that come from it.
 import ../hatchery
 import ../rules/breakdown { column_count, column_width, least_loss }
-import ../rules/corridor { Side }
+import ../rules/corridor { Corridor, Side }
 import ../rules/egg { Egg, final_day }
 import ../rules/ending { carried_from, carried_loss, has_ending }
 import ../rules/forecast
@@ -12,14 +12,17 @@ import ../rules/words
 const replay_day = 21
 
 pub view CorridorPanel() {
-  live last_band = hatchery.corridor.on(final_day)
-
   <section class="panel" aria-label="The corridor">
     <h2>"The corridor"</h2>
     <p id="corridor-summary">
-      "On each day it holds the middle nine tenths of the {hatchery.corridor.chick_count} eggs that "
-      "hatched. By day {final_day} it runs from "
-      <b>{words.percent(@last_band.low)}</b>" to "<b>{words.percent(@last_band.high)}</b>"."
+      if hatchery.corridor is some(corridor) {
+        last_band = corridor.on(final_day)
+        "On each day it holds the middle nine tenths of the {corridor.chick_count} eggs that "
+        "hatched. By day {final_day} it runs from "
+        <b>{words.percent(last_band.low)}</b>" to "<b>{words.percent(last_band.high)}</b>"."
+      } else {
+        {words.no_corridor()}
+      }
     </p>
     <div class="parts">
       <div>
@@ -27,10 +30,12 @@ pub view CorridorPanel() {
         <RateColumns/>
         <Stopped/>
       </div>
-      <div>
-        <Endings/>
-        <Replay/>
-      </div>
+      if hatchery.corridor is some(corridor) {
+        <div>
+          <Endings corridor={corridor}/>
+          <Replay corridor={corridor}/>
+        </div>
+      }
     </div>
   </section>
 }
@@ -53,16 +58,16 @@ view Stopped() {
   }
 }
 
-view Endings() {
+view Endings(corridor: Corridor) {
   <dl id="endings">
     for side in Side.all {
-      <Finding label="Ended {side.name}" eggs={hatchery.corridor.ended(side, hatchery.eggs)}/>
+      <Finding label="Ended {side.name}" eggs={corridor.ended(side, hatchery.eggs)}/>
     }
   </dl>
 }
 
-view Replay() {
-  live replayed = forecast.replay(hatchery.eggs, hatchery.corridor, replay_day)
+view Replay(corridor: Corridor) {
+  live replayed = forecast.replay(hatchery.eggs, corridor, replay_day)
 
   <h3>"Is a warning worth heeding?"</h3>
   <p class="note">
@@ -96,16 +101,17 @@ fn column_label(column: Int, losses: [Int]) -> Text {
 }
 
 view RateColumns() {
-  live last_band = hatchery.corridor.on(final_day)
   live tallies = breakdown.by_final_loss(hatchery.eggs)
   live losses = hatchery.eggs.filter(has_ending).map(egg => carried_loss(egg, final_day))
 
   <div class="rate-columns">
-    <div
-      class="shade"
-      style.left="{place_of(@last_band.low)}%"
-      style.right="{100.0 - place_of(@last_band.high)}%"
-    ></div>
+    if hatchery.corridor?.on(final_day) is some(last_band) {
+      <div
+        class="shade"
+        style.left="{place_of(last_band.low)}%"
+        style.right="{100.0 - place_of(last_band.high)}%"
+      ></div>
+    }
     for i, tally in @tallies key i {
       from = (least_loss + i * column_width) / 100
       rate = tally.hatch_rate()

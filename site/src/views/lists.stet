@@ -18,6 +18,7 @@ pub view Lists(edit shown: EggList) {
     >
       view label(list) {
         match list {
+          :off_course if hatchery.corridor is none => "Heading off course"
           :off_course => "Heading off course ({hatchery.warnings.size})"
           :selected => "Selected eggs ({board.selected.size.with_commas()})"
         }

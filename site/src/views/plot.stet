@@ -36,15 +36,17 @@ pub view Layer(children: view()) {
 }
 
 pub view CorridorFill() {
-  <polygon class="corridor-fill" points={scale.outline(hatchery.corridor.bands)}/>
+  corridor = hatchery.corridor else return
+
+  <polygon class="corridor-fill" points={scale.outline(corridor.bands)}/>
 }
 
 // The edges go on top of the curves, which would otherwise hide the corridor.
 pub view CorridorEdges() {
-  live bands = hatchery.corridor.bands
+  corridor = hatchery.corridor else return
 
-  <polyline class="corridor-edge" points={scale.points(@bands.map(band => band.low))}/>
-  <polyline class="corridor-edge" points={scale.points(@bands.map(band => band.high))}/>
+  <polyline class="corridor-edge" points={scale.points(corridor.bands.map(band => band.low))}/>
+  <polyline class="corridor-edge" points={scale.points(corridor.bands.map(band => band.high))}/>
 }
 
 // One egg's curve in bold, and its forecast if it has one.

@@ -3,6 +3,7 @@
 import fields
 import extra/data_table { Query, column }
 import ../hatchery
+import ../rules/corridor { Band, Corridor }
 import ../rules/egg { Egg, final_day }
 import ../rules/forecast { Warning, trend_days }
 import ../rules/scale
@@ -40,7 +41,26 @@ fn row_for(warning: Warning) -> Row {
 var query = Query { page_size: 10 }
 
 pub view WatchList() {
-  live ending = hatchery.corridor.on(final_day)
+  live unjudged =
+    hatchery.eggs.count(egg => egg.outcome == :incubating and not forecast.has_trend(egg))
+
+  <p id="watch-summary" class="note">
+    if hatchery.corridor is none {
+      {words.no_corridor()}
+    } else {
+      "Of {words.eggs(hatchery.tally.incubating)} incubating, these are outside the corridor, or "
+      "will be if they go on as they have for the past {trend_days} days, or since they were set if "
+      "they’re younger. The worst come first, and your selection never hides one."
+    }
+  </p>
+  if @unjudged > 0 {
+    <p id="unjudged">"{words.eggs(@unjudged)} can’t be judged yet, with only Day 0 weighed."</p>
+  }
+  if hatchery.corridor is some(corridor) { <Warnings corridor={corridor}/> }
+}
+
+view Warnings(corridor: Corridor) {
+  live ending = corridor.on(final_day)
   live rows = hatchery.warnings.map(row_for).sorted_by(row => -@ending.distance_to(row.expected))
   live columns = [
     column("id", "Egg", cell_class: "card-top"),
@@ -56,18 +76,17 @@ pub view WatchList() {
   live table =
     data_table.table(@rows, row => "{row.id}", @columns, @query, on.query: @query = value)
 
-  <p id="watch-summary" class="note">
-    "Of {words.eggs(hatchery.tally.incubating)} incubating, these are outside the corridor, or will "
-    "be if they go on as they have for the past {trend_days} days, or since they were set if "
-    "they’re younger. The worst come first, and your selection never hides one."
-  </p>
-  <data_table.Table table={@table} label="Eggs heading off course" empty="Every egg is on course.">
+  <data_table.Table
+    table={@table}
+    label="Eggs heading off course"
+    empty="No egg that can be judged is heading off course."
+  >
     view cell(row, field) {
       match field {
         "id" => <EggLink id={row.id}/>
         "lost" => "{words.percent(row.lost)}"
         "expected" => "{words.percent(row.expected)}"
-        "course" => <Course egg={hatchery.egg_with_id(row.id)}/>
+        "course" => <Course egg={hatchery.egg_with_id(row.id)} bands={corridor.bands}/>
         else => "{@table.cell_text(row, field)}"
       }
     }
@@ -76,24 +95,25 @@ pub view WatchList() {
 }
 
 // Measures losses from the middle of the corridor, which lays it flat enough for a small drawing.
-fn flattened(losses: [Int], first_day: Int = 0) -> Text {
-  bands = hatchery.corridor.bands[first_day..]
+fn flattened(bands: [Band], losses: [Int], first_day: Int = 0) -> Text {
   scale.points(
-    List.filled_by(losses.size, i => losses[i] - bands[i].middle()),
+    List.filled_by(losses.size, i => losses[i] - bands[first_day + i].middle()),
     first_day: first_day,
   )
 }
 
-view Course(egg: Egg) {
-  live bands = hatchery.corridor.bands
-  live floor = flattened(@bands.map(band => band.low))
-  live ceiling = flattened(@bands.map(band => band.high))
+view Course(egg: Egg, bands: [Band]) {
+  live floor = flattened(bands, bands.map(band => band.low))
+  live ceiling = flattened(bands, bands.map(band => band.high))
 
   <svg viewBox="0 -1000 {final_day} 2000" preserveAspectRatio="none" aria-hidden="true">
     <g transform="scale(1 -1)">
       <path class="band" d="M{@floor} V0 Z M{@ceiling} V0 Z"/>
-      <polyline points={flattened(egg.curve.map(loss => loss))}/>
-      <polyline class="ahead" points={flattened(forecast.course(egg), first_day: egg.age())}/>
+      <polyline points={flattened(bands, egg.curve.map(loss => loss))}/>
+      <polyline
+        class="ahead"
+        points={flattened(bands, forecast.course(egg), first_day: egg.age())}
+      />
     </g>
   </svg>
 }
