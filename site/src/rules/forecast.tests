@@ -67,3 +67,12 @@ test "no later weighing changes what a replay says" (lost: u8, later: u8, lost_l
   expect is_listed_on_day_21(so_far + [(22 + Int(later) % 19, 1000 - Int(lost_later))])
     == is_listed_on_day_21(so_far)
 }
+
+fn need_of(egg: Egg) -> Need? { warning_for(egg, wedge())?.need() }
+
+test "an egg that's on one side now, and would end on the other, needs weighing again" {
+  expect need_of(changed_pace(70, 5)) == :weighing and need_of(changed_pace(5, 60)) == :weighing
+  expect need_of(changed_pace(50, 30)) == :watching
+  expect need_of(changed_pace(35, 45)) == :damper_air
+    and need_of(changed_pace(20, 20)) == :drier_air
+}

@@ -16,7 +16,7 @@ pub fn tell(egg: Egg, corridor: Corridor?) -> Text {
     + "{words.percent(forecast.expected_loss(egg, final_day))} by day {final_day}."
   known = corridor else return "{outlook} There’s no corridor to judge it by."
   warning = forecast.warning_for(egg, known) else return "It’s on course. {outlook}"
-  "{leaving(warning)} {outlook} {advice(warning)}"
+  "{leaving(warning)} {outlook} {warning.need().advice}"
 }
 
 fn looking_back(egg: Egg, corridor: Corridor?) -> Text {
@@ -43,12 +43,4 @@ fn whole_course(egg: Egg, corridor: Corridor?) -> Text {
 fn leaving(warning: Warning) -> Text {
   if warning.day == warning.egg.age() { return "It’s {warning.side.name} the corridor now." }
   "It’s heading {warning.side.name} the corridor, from day {warning.day}."
-}
-
-fn advice(warning: Warning) -> Str {
-  match warning.ending {
-    :above => "Damper air would slow its loss."
-    :inside => "That’s inside the corridor, so just keep an eye on it."
-    :below => "Drier air would speed its loss."
-  }
 }

@@ -56,3 +56,10 @@ test "without a corridor, no egg is said to be on course, or on any side" {
       + "it by."
   expect tell(steady_egg(35), none) == "It was last weighed on day 40, when it had lost 14.00%."
 }
+
+test "an egg that would cross the corridor gets no advice on air" {
+  stalled = List.filled_by(15, day => 70 * min(day, 7) + 20 * max(day - 7, 0))
+  expect told(egg_with(stalled, outcome: :incubating))
+    == "It’s above the corridor now. At this past week’s pace it will have lost 11.50% by day 40. "
+      + "That’s on the other side of the corridor, so weigh it again."
+}

@@ -1,5 +1,5 @@
 // How the page writes its numbers.
-import ./corridor { Side, least_chicks }
+import ./corridor { least_chicks }
 import ./egg { Outcome }
 import ./ending { carried_from }
 import ./forecast { Warning }
@@ -32,13 +32,6 @@ pub fn no_corridor() -> Text {
 pub fn heading(warning: Warning) -> Text {
   side = if warning.side == :above { "Above" } else { "Below" }
   if warning.day == warning.egg.age() { "{side} now" } else { "{side} from day {warning.day}" }
-}
-
-// An egg above the corridor is drying out, and one below it is holding on to its water.
-pub table remedy(ending: Side) -> Str {
-  :above  => "Damper air"
-  :inside => "Just watching"
-  :below  => "Drier air"
 }
 
 // A box's edges are on tenths of a percent, so one decimal is exact.

@@ -33,7 +33,7 @@ fn row_for(warning: Warning) -> Row {
     lost: egg.latest_loss(),
     expected: forecast.expected_loss(egg, final_day),
     heading: words.heading(warning),
-    needs: words.remedy(warning.ending),
+    needs: warning.need().label,
   }
 }
 
