@@ -1,0 +1,51 @@
+// Splits a CSV file, as a spreadsheet saves it, into the rows that the spreadsheet showed.
+import csv
+import unicode
+
+// `number` is the one beside the row in a spreadsheet. The cells have no spaces around them.
+pub data Row { number: Int, cells: List<Text> }
+
+// `heading` is empty if the fault isn't in any one column.
+pub data Fault { row: Int, heading: Text = "", problem: Text }
+
+pub fn Fault.place(self) -> Text {
+  if @heading.is_empty() { "Row {@row}" } else { "Row {@row}, {@heading}" }
+}
+
+// What Windows-1252 has for the bytes 0x80 to 0x9f. Its others are the same as Latin-1's.
+const windows_signs = "€\u{81}‚ƒ„…†‡ˆ‰Š‹Œ\u{8d}Ž\u{8f}\u{90}‘’“”•–—˜™š›œ\u{9d}žŸ"
+
+// Excel's plain "CSV" isn't UTF-8, and is taken to be Windows-1252. A workbook gives none.
+pub fn text_of(bytes: [u8]) -> Text? {
+  if bytes.has(0) { return none }
+  if bytes.utf8() is some(text) { return Text(text) }
+  signs = windows_signs.chars.list()
+  var text = ""
+  for byte in bytes {
+    text.push_char(if byte is 0x80..=0x9f { signs[byte - 0x80] } else { Char(byte) })
+  }
+
+  text
+}
+
+// Leaves out blank rows.
+pub fn rows_of(text: Str) -> List<Row> {
+  // Where decimals have commas, a spreadsheet puts semicolons between cells. Only the headings are
+  // looked at, since someone's notes may have either.
+  headings = text.lines().first_where(line => line.chars.any(unicode.is_letter))
+  separator = csv.guess_separator(headings else "")
+  strict =
+    csv.repair(text, separator, csv.Leniency { quotes: :allow_bare, trim_around_quotes: true })
+  var reader = csv.reader(strict, separator), rows = List<Row>()
+  loop {
+    has_row = reader.next() catch error {
+      fail Fault { row: reader.row_number, problem: "It isn’t CSV: {error.kind.message()}." }
+    }
+
+    if not has_row { return rows }
+    cells = reader.row.map(cell => Text(unicode.trim(cell)))
+    if cells.any(cell => not cell.is_empty()) {
+      rows.push(Row { number: reader.row_number, cells })
+    }
+  }
+}
