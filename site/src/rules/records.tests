@@ -1,0 +1,105 @@
+import ./egg { Pen, Tray }
+import ./files { egg_row, file_of, large_file, one_egg, the_twenty, three_slips }
+
+fn faults(text: Str) -> List<Text> {
+  _ = read(text) catch refused {
+    return refused.faults.map(fault => "{fault.place()}: {fault.problem}")
+  }
+
+  []
+}
+
+fn places(text: Str) -> List<Text> { faults(text).map(fault => Text(fault.cut(':').0)) }
+
+test "columns come in any order and any case, and an unknown one is named" {
+  loaded = read(one_egg)
+  expect loaded.ignored == ["Notes"] and loaded.eggs.size == 1
+  egg = loaded.eggs[0]
+  expect (egg.id, egg.stored_days, egg.week_set) == (501, 3, 1) and egg.outcome == :incubating
+  expect egg.pen == Pen { number: 12, hen: "Nala", cock: "Rex" }
+  expect egg.tray == Tray { incubator: :d, shelf: 7 }
+  expect egg.weights.filter_map(weight => weight) == [1500, 1463, 1424]
+  expect egg.age() == 14 and [7, 10, 14].map(day => egg.curve[day]) == [247, 358, 507]
+}
+
+const headings: List<Text> = [
+  "Egg", "Outcome", "Pen", "Hen", "Cock", "Days stored", "Week set", "Tray", "Day 0", "Day 40",
+]
+
+fn with_cell(heading: Str, cell: Str) -> Text {
+  var row: List<Text> = ["1", "Hatched", "12", "Nala", "Rex", "3", "1", "D7", "1001", ""]
+  row[headings.find(heading) else panic("there's no such column")] = "\"{cell}\""
+  "{headings.join(",")}\n{row.join(",")}"
+}
+
+test "each column takes what it should up to its limits, and nothing past them" {
+  (heading, good, bad) = each(
+    ("Egg", "1|999999| 07 ", "|0|1000000|-1|+1|1.0|1e3|99999999999999999999"),
+    ("Outcome", "|hatched|DIED LATE|Died early|infertile|Incubating", "Died|died_late|0"),
+    ("Pen", "1|30", "|0|31|A"),
+    ("Hen", "Zoë|7|a, b", "| "),
+    ("Cock", "Rex", ""),
+    ("Days stored", "0|60", "|61|-1|2.5"),
+    ("Week set", "1|53", "|0|54"),
+    ("Tray", "A1|f12", "|G1|A0|A13|A|7|AA1|A-1"),
+    ("Day 0", "500|3000", "|499|3001|1,500|1500 g"),
+    ("Day 40", "|501|1001", "500|1002|0|900.5|n/a"),
+  )
+  for cell in good.split('|') { expect faults(with_cell(heading, cell)) == [] }
+  for cell in bad.split('|') {
+    expect places(with_cell(heading, cell)) == ["Row 2, {heading}"]
+  }
+}
+
+test "every slip is listed with its row and heading, and what's wrong" {
+  expect faults(three_slips()) == [
+    "Row 3, Egg: Egg 1 is already in row 2.",
+    "Row 5, Tray: It’s “G1”, but should be a tray from A1 to F12.",
+    "Row 8, Day 20: It’s “93”, but should be blank, or whole grams from 500 to 1000 (half of Day "
+      + "0’s weight to all of it).",
+  ]
+}
+
+test "a pen keeps its names, case and all, and another pen may have any" {
+  rows = the_twenty()
+  expect faults(file_of([rows[0], rows[1].replace("Nala", "nala"), rows[2].replace("Rex", "Max")]))
+    == [
+      "Row 3, Hen: It’s “nala”, but pen 12 has “Nala” in row 2.",
+      "Row 4, Cock: It’s “Max”, but pen 12 has “Rex” in row 2.",
+    ]
+  expect faults(file_of([rows[0], rows[1].replace("12,Nala", "13,Zuri")])) == []
+}
+
+test "a missing or repeated column is listed once, and the rows are still checked" {
+  expect faults(file_of(the_twenty()).replace("Outcome", "Fate"))
+    == ["Row 1, Outcome: This column is missing."]
+  expect faults(file_of(the_twenty()).replace("Day 30", "day 20"))
+    == ["Row 1, Day 20: This column is repeated."]
+  expect places("\n" + three_slips().replace("Day 0", "Grams"))
+    == ["Row 2, Day 0", "Row 4, Egg", "Row 6, Tray", "Row 9, Day 20"]
+}
+
+test "the first twenty faults are listed in the spreadsheet's order, and the rest are counted" {
+  text = one_egg + "\nZ9,0,,,12,Nala,Rex,3,1,1424,1500,1463".repeat(12)
+  expect places(text) == List.filled_by(20, i => "Row {3 + i / 2}, {["Tray", "Egg"][i % 2]}")
+  expect read(text) fails Refusal { unlisted: 4, .. }
+}
+
+test "a short row ends in blanks, but a long one may have slipped" {
+  expect read(file_of(["1,,12,Nala,Rex,3,1,D7,1000", egg_row(2, "", []) + ",,"])).eggs.size == 2
+  expect faults(file_of([egg_row(1, "", []) + ",900"]))
+    == ["Row 2: It has more cells than there are headings."]
+}
+
+test "each unknown column is named once, unless it's only padding" {
+  text = "{headings.join(",")},Notes,Day 41,,Notes,\n1,,12,Nala,Rex,3,1,D7,1000,,a,b,c,d,"
+  expect read(text).ignored == ["Notes", "Day 41", "column 13 (no heading)"]
+}
+
+test "a file has from 1 to 5,000 eggs" {
+  set_time_limit(120s)
+  expect faults(" \n,,\n") == ["Row 1: The file is empty."]
+  expect faults(file_of([])) == ["Row 2: There are no eggs under the headings."]
+  expect read(large_file(5000)).eggs.map(egg => egg.id) == List.filled_by(5000, i => i + 1)
+  expect faults(large_file(5001)) == ["Row 5002: The file has 5,001 eggs, and the most is 5,000."]
+}
