@@ -38,7 +38,7 @@ fn word_in_address() -> Text { router.query("show") else "" }
 
 fn selection_in_address() -> Selection? { link.read_for(hatchery.eggs, word_in_address()) }
 
-fn write_address() {
+pub fn write_address() {
   word = link.write(board.chosen)
   if word != word_in_address() { router.replace("?show={word}") }
 }

@@ -9,8 +9,10 @@ main {
 
 .masthead { display: flex; flex-wrap: wrap; align-items: center; gap: 6px 12px }
 .masthead h1 { font-size: clamp(1.3rem, 5.5vw, 1.7rem); font-weight: 700; letter-spacing: -0.01em }
-.masthead p { flex: 1 1 20rem; color: var(--muted-foreground) }
-.masthead button { background: color-mix(in srgb, var(--incubating) 20%, var(--shell)) }
+.masthead p { flex: 1 1 20rem; color: var(--muted-foreground); overflow-wrap: anywhere }
+.masthead b { color: var(--ink) }
+.alert { overflow-wrap: anywhere }
+.warnings { background: color-mix(in srgb, var(--incubating) 20%, var(--shell)) }
 
 .top, .linked, .bottom { display: grid; grid-template-columns: minmax(0, 1fr); gap: 12px }
 

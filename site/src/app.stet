@@ -5,6 +5,7 @@ import widgets/toasts
 import widgets/tooltips
 import ./board
 import ./hatchery
+import ./loading
 import ./rules/words
 import ./spotted
 import ./views/brush
@@ -12,6 +13,7 @@ import ./views/curves { CurvesPanel }
 import ./views/egg_sheet { EggSheet }
 import ./views/findings { CorridorPanel }
 import ./views/lists { EggList, Lists }
+import ./views/load_dialog { LoadDialog }
 import ./views/marks { FigureKey }
 import ./views/outcomes { OutcomesPanel }
 import ./views/pens { PensPanel }
@@ -48,9 +50,20 @@ view Page() {
       <h1>"Eggs That Stay on Course"</h1>
       <p>
         "An ostrich egg has to lose about 14% of its weight as water. Too much or too little harms "
-        "the chick. This season is made up."
+        "the chick. "
+        if hatchery.file_name is some(name) {
+          "These records are from "<b>{name}</b>"."
+        } else {
+          "This season is made up."
+        }
       </p>
-      <button on.click={show_warnings()}>
+      if hatchery.file_name is not none {
+        <button class="ghost" on.click={loading.go_back()}>"Back to the made-up season"</button>
+      }
+      <button id="load" on.click={loading.open()}>
+        <Icon name={icons.upload}/>"Load my records"
+      </button>
+      <button class="warnings" on.click={show_warnings()}>
         <Icon name={icons.triangle_alert}/>
         if hatchery.corridor is none {
           "Too few chicks for warnings"
@@ -59,6 +72,11 @@ view Page() {
         }
       </button>
     </header>
+    if not loading.ignored.is_empty() {
+      <p id="ignored" class="alert" role="status">
+        "Ignored {loading.ignored.size.with_noun("column", "columns")}: {loading.ignored.join(", ")}."
+      </p>
+    }
     <div class="top">
       <CurvesPanel/>
       <OutcomesPanel/>
@@ -74,6 +92,7 @@ view Page() {
       <Lists shown={edit @shown_list}/>
     </div>
     if spotted.opened is some(id) { <EggSheet egg={hatchery.egg_with_id(id)}/> }
+    if loading.is_open { <LoadDialog/> }
     <tooltips.Tooltips/>
     <toasts.ToastList/>
   </main>

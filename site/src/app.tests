@@ -58,7 +58,7 @@ test "the outcomes add up to the eggs in color, whatever is pressed" {
 
 test "the keyboard can reach everything that has a tip" {
   tab = open_tab("/?show=box-20-22-90-140_pen-3")
-  for list in [".masthead button", "#lists [role=tab]:last-of-type"] {
+  for list in [".masthead .warnings", "#lists [role=tab]:last-of-type"] {
     tab.click(css(list))
     expect tab.count(css("[data-tip]")) > 0
     expect tab.count(css("[data-tip]:not(button, [tabindex='0'])")) == 0

@@ -46,6 +46,11 @@ fn with_draft(take others: List<Timebox>, held: Draft) -> List<Timebox> {
 // The selection that the page opens with is no step for Undo.
 pub fn begin_with(first: Selection) { @chosen = first }
 
+pub fn forget_all() {
+  (@chosen, @draft, @spotlight) = (Selection {}, none, none)
+  @history.clear()
+}
+
 // Every change is one step for Undo.
 fn choose(next: Selection) {
   @draft = none

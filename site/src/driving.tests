@@ -1,9 +1,24 @@
 // Steps and plain answers that the page tests share. The answers use none of the page's rules.
-import test_tabs { BrowserTab, css }
+import test_tabs { BrowserTab, css, open_tab, wait }
 import ./rules/egg { Egg }
 import ./rules/season
 
 pub fn all_eggs() -> List<Egg> { season.make(1) }
+
+// Chooses a file, and leaves the dialog open if it's refused.
+pub fn choose_file(tab: BrowserTab, text: Str, name: Str = "farm.csv") {
+  tab.add_file(name, "text/csv", text.bytes)
+  if tab.count(css("dialog")) == 0 { tab.click("Load my records") }
+  tab.type(css("input[type=file]"), name)
+  wait(100ms)
+}
+
+pub fn open_with(text: Str) -> BrowserTab {
+  tab = open_tab("/")
+  choose_file(tab, text)
+  expect tab.count(css("dialog")) == 0
+  tab
+}
 
 pub fn stays(egg: Egg, first_day: Int, last_day: Int, low: Int, high: Int) -> Bool {
   egg.curve.size > last_day and egg.curve[first_day..last_day + 1].all(loss => low <= loss <= high)

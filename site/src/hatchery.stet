@@ -8,7 +8,13 @@ import ./rules/tally { Tally }
 
 const seed = 1
 
-pub live eggs = season.make(seed)
+pub data Loaded { file_name: Text, eggs: List<Egg> }
+
+// The season is the made-up one unless the farmer has loaded their own.
+var loaded: Loaded? = none
+
+pub live file_name = @loaded?.file_name
+pub live eggs = if @loaded is some(own) { own.eggs } else { season.make(seed) }
 pub live corridor = Corridor.find(@eggs)
 pub live pens = roster.pens(@eggs)
 pub live trays = roster.trays(@eggs)
@@ -20,5 +26,10 @@ pub live warnings: List<Warning> = if @corridor is some(corridor) {
   []
 }
 
-// Eggs are numbered from 1, in the order that they were set.
-pub fn egg_with_id(id: Int) -> Egg { @eggs[id - 1] }
+live places = Map.of(List.filled_by(@eggs.size, place => place), place => (@eggs[place].id, place))
+
+pub fn egg_with_id(id: Int) -> Egg {
+  @eggs[@places.get(id) else panic("the season has no such egg")]
+}
+
+pub fn show(next: Loaded?) { @loaded = next }

@@ -6,7 +6,7 @@ import ./sheet { Fault }
 import ./weighing { curve_through, passes_through }
 
 // The columns that every file has. `rule` is both the page's explanation and part of a fault.
-pub table Fact | heading: Str | rule: Str {
+pub table Fact | heading: Str  | rule: Str {
   egg          | "Egg"         | "a whole number from 1 to 999999"
   outcome      | "Outcome"     | "Hatched, Died late, Died early, Infertile, Incubating or blank"
   pen          | "Pen"         | "a whole number from 1 to 30"
@@ -89,7 +89,10 @@ pub fn Entry.faults(self) -> List<Fault> {
 
   (least, most) = @later_range()
   for day in 1..=final_day {
-    if @weight_cell(day).is_empty() or whole(@weight_cell(day), least, most) is not none { continue }
+    if @weight_cell(day).is_empty() or whole(@weight_cell(day), least, most) is not none {
+      continue
+    }
+
     rule = "blank, or whole grams from {least} to {most} (half of Day 0’s weight to all of it)"
     faults.push(@fault(day_heading(day), @weight_cell(day), rule))
   }

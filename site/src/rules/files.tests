@@ -4,7 +4,11 @@ const days: List<Int> = [7, 14, 20, 28, 30, 35, 40]
 // Each weighing is a day and its grams.
 pub fn egg_row(id: Int, outcome: Str, weighings: [(Int, Int)]) -> Text {
   weights = days.map(day => {
-    if weighings.first_where(weighing => weighing.0 == day) is some((_, grams)) { "{grams}" } else { "" }
+    if weighings.first_where(weighing => weighing.0 == day) is some((_, grams)) {
+      "{grams}"
+    } else {
+      ""
+    }
   })
 
   "{id},{outcome},12,Nala,Rex,3,1,D7,1000,{weights.join(",")}"

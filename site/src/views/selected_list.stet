@@ -39,6 +39,8 @@ fn row_for(egg: Egg) -> Row {
 // This is outside the view so that it lasts while the other list is showing.
 var query = Query { page_size: 10 }
 
+pub fn start_over() { @query = Query { page_size: @query.page_size } }
+
 pub view SelectedList() {
   live rows = board.selected.map(row_for)
   live columns = [

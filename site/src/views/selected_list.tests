@@ -45,7 +45,7 @@ test "the warning at the top leads to the eggs that are heading off course" {
   tab = open_tab("/")
   tab.resize(1200, 700)
   tab.click("Selected eggs (1,080)")
-  tab.click(css(".masthead button"))
+  tab.click(css(".masthead .warnings"))
   wait(1s)
   expect 0.0 < tab.bounding_box(css("#watch-summary")).y < 300.0
 }
@@ -101,7 +101,7 @@ test "a search outlasts a look at the other list" {
   tab.click("Selected eggs (1,080)")
   tab.type("Search these eggs", "Cleo C1")
   wait(1s)
-  tab.click(css(".masthead button"))
+  tab.click(css(".masthead .warnings"))
   tab.click("Selected eggs (1,080)")
   expect tab.value("Search these eggs") == "Cleo C1"
 }

@@ -40,6 +40,8 @@ fn row_for(warning: Warning) -> Row {
 // This is outside the view so that it lasts while the other list is showing.
 var query = Query { page_size: 10 }
 
+pub fn start_over() { @query = Query { page_size: @query.page_size } }
+
 pub view WatchList() {
   live unjudged =
     hatchery.eggs.count(egg => egg.outcome == :incubating and not forecast.has_trend(egg))

@@ -1,0 +1,63 @@
+// Changes the season, to the farmer's own records or back to the made-up one.
+import ./address
+import ./board
+import ./hatchery { Loaded }
+import ./rules/records { Refusal }
+import ./rules/sheet
+import ./spotted
+import ./views/brush
+import ./views/selected_list
+import ./views/watch_list
+
+pub type Failure = unreadable | refused(Refusal)
+
+pub var is_open = false
+
+// The name of the last file that was chosen, if it didn't load, and the reason.
+pub var failure: (Text, Failure)? = none
+
+// The columns that were ignored in the file that has just loaded.
+pub var ignored = List<Text>()
+
+pub fn open() { (@is_open, @failure) = (true, none) }
+
+pub fn close() {
+  load.stop()
+  @is_open = false
+}
+
+pub action load(file: File) {
+  restart if running
+
+  file_name = Files.name(file)
+  @failure = none
+  bytes = await Files.read_bytes(file)
+  text = if bytes is some(read) { sheet.text_of(read) } else { none }
+  found = records.read(text else return fail_with(file_name, :unreadable)) catch refusal {
+    return fail_with(file_name, :refused(refusal))
+  }
+
+  change_season(Loaded { file_name, eggs: found.eggs })
+  (@is_open, @ignored) = (false, found.ignored)
+}
+
+fn fail_with(file_name: Str, reason: Failure) { @failure = (file_name, reason) }
+
+// The button that calls this goes away, so the focus moves to its neighbor.
+pub fn go_back() {
+  change_season(none)
+  Window.focus("load")
+}
+
+// Nothing that was chosen among one season's eggs carries over to another's.
+fn change_season(next: Loaded?) {
+  @ignored = []
+  hatchery.show(next)
+  brush.cancel()
+  spotted.hover(none)
+  spotted.close()
+  board.forget_all()
+  address.write_address()
+  selected_list.start_over()
+  watch_list.start_over()
+}
