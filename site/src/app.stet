@@ -72,6 +72,9 @@ view Page() {
         }
       </button>
     </header>
+    if loading.trouble is some(trouble) {
+      <p class="alert warning" role="alert">{trouble.message}</p>
+    }
     if not loading.ignored.is_empty() {
       <p id="ignored" class="alert" role="status">
         "Ignored {loading.ignored.size.with_noun("column", "columns")}: {loading.ignored.join(", ")}."

@@ -1,4 +1,5 @@
 // The season that the page shows, and what follows from it whatever is selected.
+import ./keeping { Loaded }
 import ./rules/corridor { Corridor }
 import ./rules/egg { Egg }
 import ./rules/forecast { Warning }
@@ -8,10 +9,8 @@ import ./rules/tally { Tally }
 
 const seed = 1
 
-pub data Loaded { file_name: Text, eggs: List<Egg> }
-
 // The season is the made-up one unless the farmer has loaded their own.
-var loaded: Loaded? = none
+var loaded = keeping.recall()
 
 pub live file_name = @loaded?.file_name
 pub live eggs = if @loaded is some(own) { own.eggs } else { season.make(seed) }
@@ -32,4 +31,4 @@ pub fn egg_with_id(id: Int) -> Egg {
   @eggs[@places.get(id) else panic("the season has no such egg")]
 }
 
-pub fn show(next: Loaded?) { @loaded = next }
+pub fn show(take next: Loaded?) { @loaded = next }

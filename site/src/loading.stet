@@ -1,7 +1,9 @@
 // Changes the season, to the farmer's own records or back to the made-up one.
+import storage
 import ./address
 import ./board
-import ./hatchery { Loaded }
+import ./hatchery
+import ./keeping { Loaded }
 import ./rules/records { Refusal }
 import ./rules/sheet
 import ./spotted
@@ -18,6 +20,20 @@ pub var failure: (Text, Failure)? = none
 
 // The columns that were ignored in the file that has just loaded.
 pub var ignored = List<Text>()
+
+pub table Trouble | message: Str {
+  not_kept        | "This browser couldn’t keep your records, so they’ll be gone after a reload."
+  not_read        | "The records that this browser kept couldn’t be read. Load your file again."
+}
+
+pub var trouble: Trouble? = none
+
+task check_kept_records {
+  if hatchery.file_name is none and keeping.has_records() { @trouble = :not_read }
+}
+
+// Every tab shows the records that a reload would.
+live other_tabs = storage.watch(keeping.key, on.outside_change: change_season(keeping.recall()))
 
 pub fn open() { (@is_open, @failure) = (true, none) }
 
@@ -37,7 +53,10 @@ pub action load(file: File) {
     return fail_with(file_name, :refused(refusal))
   }
 
-  change_season(Loaded { file_name, eggs: found.eggs })
+  loaded = Loaded { file_name, eggs: found.eggs }
+  is_kept = keeping.keep(loaded)
+  change_season(loaded)
+  if not is_kept { @trouble = :not_kept }
   (@is_open, @ignored) = (false, found.ignored)
 }
 
@@ -45,13 +64,14 @@ fn fail_with(file_name: Str, reason: Failure) { @failure = (file_name, reason) }
 
 // The button that calls this goes away, so the focus moves to its neighbor.
 pub fn go_back() {
+  keeping.forget()
   change_season(none)
   Window.focus("load")
 }
 
 // Nothing that was chosen among one season's eggs carries over to another's.
-fn change_season(next: Loaded?) {
-  @ignored = []
+fn change_season(take next: Loaded?) {
+  (@ignored, @trouble) = ([], none)
   hatchery.show(next)
   brush.cancel()
   spotted.hover(none)

@@ -1,7 +1,9 @@
 // Reads a hatchery's own records, which load whole or not at all.
+import csv
 import ./egg { Egg, final_day }
 import ./entry { Entry, Fact, day_heading }
 import ./sheet { Fault, Row }
+import ./spreadsheet
 
 pub const most_eggs = 5000
 const listed_faults = 20
@@ -161,4 +163,22 @@ fn refusal(headings: Row, faults: [Fault]) -> Refusal {
   placed.sort_by(((row, column, _)) => (row, column))
   listed = min(placed.size, listed_faults)
   Refusal { faults: placed[..listed].map(it => it.2), unlisted: placed.size - listed }
+}
+
+// Writes a file that `read` gives the same eggs from, with a column for each day that's used.
+pub fn write(eggs: [Egg]) -> Text {
+  days = List
+    .filled_by(final_day, i => i + 1)
+    .filter(day => eggs.any(egg => weight_cell(egg, day) != ""))
+  var file = csv.Writer.for_programs(',')
+  file.write_row(Fact.all.map(fact => Text(fact.heading)) + days.map(day_heading))
+  for egg in eggs {
+    file.write_row(spreadsheet.facts(egg) + days.map(day => weight_cell(egg, day)))
+  }
+
+  file.take_text()
+}
+
+fn weight_cell(egg: Egg, day: Int) -> Text {
+  if egg.weights.get(day) is some(some(grams)) { "{grams}" } else { "" }
 }

@@ -1,5 +1,6 @@
-import ./egg { Pen, Tray }
+import ./egg { Outcome, Pen, Tray }
 import ./files { egg_row, file_of, large_file, one_egg, the_twenty, three_slips }
+import ./samples { weighed }
 
 fn faults(text: Str) -> List<Text> {
   _ = read(text) catch refused {
@@ -102,4 +103,27 @@ test "a file has from 1 to 5,000 eggs" {
   expect faults(file_of([])) == ["Row 2: There are no eggs under the headings."]
   expect read(large_file(5000)).eggs.map(egg => egg.id) == List.filled_by(5000, i => i + 1)
   expect faults(large_file(5001)) == ["Row 5002: The file has 5,001 eggs, and the most is 5,000."]
+}
+
+test "any good egg that's written is read back, on a plain model's curve" (
+  names: (Text, Text),
+  tray: Tray,
+  outcome: Outcome,
+  first: u16,
+  later: List<(u8, u16)>,
+) {
+  grams = 500 + Int(first) % 2501
+  by_day = Map.of(later, ((day, lost)) => (1 + Int(day) % 40, grams - Int(lost) % (grams / 2 + 1)))
+  weighings = [(0, grams)] + by_day.map((day, weight) => (day, weight)).sorted()
+  pen = Pen { number: 30, hen: "<{names.0}>", cock: "={names.1}\"" }
+  egg = Egg { ..weighed(weighings, outcome: outcome), pen, tray }
+  expect read(write([egg])) == Records { eggs: [egg], ignored: [] }
+
+  for i in 1..weighings.size {
+    ((from, before), (to, after)) = (weighings[i - 1], weighings[i])
+    for day in from..=to {
+      weight = F64(before) + F64(after - before) * F64(day - from) / F64(to - from)
+      expect -0.499_999 < F64(egg.curve[day]) - 10_000.0 * (1.0 - weight / F64(grams)) < 0.500_001
+    }
+  }
 }

@@ -16,7 +16,7 @@ pub fn write(eggs: [Egg]) -> Text {
   sheet.take_text()
 }
 
-fn facts(egg: Egg) -> List<Text> {
+pub fn facts(egg: Egg) -> List<Text> {
   [
     "{egg.id}", egg.outcome.label, "{egg.pen.number}", egg.pen.hen, egg.pen.cock,
     "{egg.stored_days}", "{egg.week_set}", egg.tray.label(), "{egg.grams_at_set()}",
