@@ -87,3 +87,16 @@ test "loading clears the selection, Redo, a pressed outcome and a search" {
   expect tab.value("Search these eggs") == ""
   expect ["Undo", "Redo", "Clear"].all(tool => tab.is_disabled(tool))
 }
+
+test "the example file loads with no fault, and has a corridor and warnings" {
+  tab = open_tab("/")
+  tab.click("Load my records")
+  expect tab.texts(css("dialog dt")) == [
+    "Egg", "Outcome", "Pen", "Hen", "Cock", "Days stored", "Week set", "Tray", "Day 0",
+    "Day 1 to Day 40",
+  ]
+  tab.click("Download an example")
+  choose_file(tab, tab.downloads()[0].text())
+  expect selected(tab) == "155 of 155 eggs selected" and tab.count(css("dialog, .alert")) == 0
+  expect tab.count(css("#corridor-summary b")) == 2 and cells(tab, 9).has("Damper air")
+}

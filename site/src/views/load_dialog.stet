@@ -1,9 +1,11 @@
 // Explains the file of records, takes one, and says why if it's refused.
+import browser
 import icons { Icon }
 import uploads
 import widgets/dialog
 import ../loading { Failure }
 import ../rules/entry { Fact }
+import ../rules/example
 import ../rules/records { most_eggs }
 
 pub view LoadDialog() {
@@ -28,6 +30,9 @@ pub view LoadDialog() {
         >
           <Icon name={icons.upload}/>"Choose a CSV file"
         </uploads.FileButton>
+        <button on.click={Files.download(File([example.file()], "example-records.csv"))}>
+          <Icon name={icons.download}/>"Download an example"
+        </button>
       </div>
       if loading.failure is some((file_name, reason)) {
         <Refused file_name={file_name} reason={reason}/>
