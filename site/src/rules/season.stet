@@ -21,7 +21,7 @@ const shelves = 6
 
 // Each week, one tray in each incubator is loaded.
 pub const weeks = 30
-pub const eggs_per_load = 12
+const eggs_per_load = 12
 
 // Days are counted from the first setting. The latest eggs were set three days ago.
 const today = 7 * (weeks - 1) + 3

@@ -10,19 +10,24 @@
 .incubator { grid-template-columns: 1fr auto; margin-bottom: 2px; background-color: var(--sand) }
 .incubator > b { font-size: 13px; font-weight: 600 }
 .incubator .score { display: flex; flex-direction: row-reverse; gap: 2px; padding-block: 3px }
-.tray { grid-template-columns: 1.15rem 1fr 2.4rem }
+.tray { grid-template-columns: minmax(1.6rem, auto) 1fr 2.4rem }
 .passed-over { opacity: 0.45 }
+
+.name { display: grid; justify-items: start }
+.alarm { display: flex; align-items: center; gap: 1px; font-size: 11px; font-weight: 700; position: relative }
+.alarm :global(svg) { width: 11px; height: 11px }
 
 .score { display: grid; align-items: baseline; font-size: 13px; line-height: 1.2; text-align: right }
 .score small { padding-right: 3px; color: var(--muted-foreground); font-size: 11px }
 
-svg {
+.eggs {
   width: 100%;
   height: auto;
-  max-height: 64px;
+  overflow: visible;
   padding-bottom: 1px;
   border-bottom: 2px solid color-mix(in srgb, var(--ink) 25%, transparent);
 }
 
 ellipse { fill: var(--rule); fill-opacity: 0.6 }
 .counted { fill: var(--tone); fill-opacity: 1 }
+.off-course { stroke: var(--ink); stroke-width: 2px; vector-effect: non-scaling-stroke }

@@ -1,11 +1,12 @@
 // The incubators, drawn as cabinets of trays, with every egg in its place.
+import icons { Icon }
 import ../board
 import ../hatchery
 import ../rules/breakdown
 import ../rules/egg { Incubator, Tray }
-import ../rules/season { eggs_per_load }
 import ../rules/selection { Place }
 import ../rules/tally { Tally }
+import ../rules/tray_layout
 import ../rules/words
 import ./marks { HatchRate }
 
@@ -13,11 +14,16 @@ live incubator_tallies = breakdown.by_incubator(board.in_any_place)
 live tray_tallies = breakdown.by_tray(board.in_any_place)
 live counted_ids = Set.of(board.in_any_place.map(egg => egg.id))
 
+live warned_ids = Set.of(hatchery.warnings.map(warning => warning.egg.id))
+
 pub view TraysPanel() {
   <section class="panel" aria-label="Incubator trays">
     <header>
       <h2>"Incubator trays"</h2>
-      <p class="note">"Each row is a week’s eggs. Rates are chicks per fertile egg."</p>
+      <p class="note">
+        "Each week starts a row. Rates are chicks per fertile egg."
+        if not hatchery.warnings.is_empty() { " Ringed eggs are heading off course." }
+      </p>
     </header>
     <div class="cabinets">
       for incubator in Incubator.all {
@@ -49,6 +55,7 @@ view Cabinet(incubator: Incubator, trays: [Tray]) {
 view TrayRow(tray: Tray) {
   live tally = @tray_tallies[breakdown.row_of_tray(tray)]
   live is_passed_over = board.picks.place is some(place) and not place.covers(tray)
+  live off_course = hatchery.warnings.count(warning => warning.egg.tray == tray)
 
   <button
     class="plain pick tray"
@@ -58,7 +65,15 @@ view TrayRow(tray: Tray) {
     aria-pressed={board.picks.place == Place.tray(tray)}
     on.click={board.toggle_place(:tray(tray))}
   >
-    <span class="note">{tray.label()}</span>
+    <span class="name">
+      <span class="note">{tray.label()}</span>
+      if @off_course > 0 {
+        <span class="alarm">
+          <Icon name={icons.triangle_alert}/>"{@off_course}"
+          <span class="sr-only">" heading off course"</span>
+        </span>
+      }
+    </span>
     <TrayEggs tray={tray}/>
     <Score tally={@tally}/>
   </button>
@@ -73,18 +88,21 @@ view Score(tally: Tally) {
 
 // Each egg has a cell that's 10 units wide and 8 high.
 view TrayEggs(tray: Tray) {
-  live eggs = hatchery.eggs.filter(egg => egg.tray == tray)
+  live layout = tray_layout.lay_out(hatchery.eggs.filter(egg => egg.tray == tray))
 
   <svg
-    viewBox="0 0 {10 * eggs_per_load} {8 * @eggs.size.ceil_div(eggs_per_load)}"
+    class="eggs"
+    viewBox="0 0 {10 * @layout.columns} {8 * @layout.rows}"
+    style.max-height="{13 * @layout.rows}px"
     aria-hidden="true"
   >
-    for place, egg in @eggs {
+    for spot in @layout.spots key spot.egg.id {
       <ellipse
-        class={egg.outcome.name}
-        class.counted={@counted_ids.has(egg.id)}
-        cx={10 * (place % eggs_per_load) + 5}
-        cy={8 * (place / eggs_per_load) + 4}
+        class={spot.egg.outcome.name}
+        class.counted={@counted_ids.has(spot.egg.id)}
+        class.off-course={@warned_ids.has(spot.egg.id)}
+        cx={10 * spot.column + 5}
+        cy={8 * spot.row + 4}
         rx="4.2"
         ry="3.2"
       />

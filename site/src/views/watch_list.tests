@@ -1,6 +1,7 @@
 import test_tabs { css, open_tab }
 import ../driving {
   all_eggs, carried_on, cells, corridor_on, drag, first_day_outside, is_listed_on, parents, percent,
+  tray_name,
 }
 import ../rules/egg { Egg }
 
@@ -105,4 +106,20 @@ test "an egg in its first week is listed if it's drying out" {
   egg = all_eggs()[1064]
   expect egg.curve.size == 4 and egg.curve[3] > edges()[3].1
   expect cells(tab, 1).has("1065")
+}
+
+test "the listed eggs, and no others, are ringed and counted in their trays, whatever is selected" {
+  tab = open_tab(each("/", "/?show=box-5-9-200-220_tray-A-1"))
+  (eggs, listed) = (all_eggs(), off_course())
+  expect tab.count(css(".tray .off-course")) == listed.size
+  for egg in listed {
+    (x, y) = (10 * ((egg.id - 1) % 12) + 5, 8 * ((egg.week_set - 1) / 6) + 4)
+    expect tab.count(css("[data-tray={tray_name(egg)}] .off-course[cx='{x}'][cy='{y}']")) == 1
+  }
+
+  for name in Set.of(eggs.map(tray_name)) {
+    count = listed.count(egg => tray_name(egg) == name)
+    expect tab.texts(css("[data-tray={name}] .alarm")).join("")
+      == if count == 0 { "" } else { "{count} heading off course" }
+  }
 }
