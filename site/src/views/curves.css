@@ -32,13 +32,6 @@ footer { display: flex; flex-wrap: wrap; justify-content: space-between; gap: 4p
 
 .key { display: flex; align-items: center; gap: 6px }
 
-.key span {
-  width: 24px;
-  height: 12px;
-  border-block: 1.5px dashed var(--ink);
-  background: var(--corridor);
-}
-
 .questions { display: flex; flex-wrap: wrap; align-items: center; gap: 5px }
 .question { padding: 3px 9px; border: 1px solid var(--rule); border-radius: 2em; font-size: 12px }
 .question:hover { background: var(--sand) }

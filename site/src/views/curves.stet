@@ -12,7 +12,7 @@ import ../rules/words
 import ../spotted
 import ./brush { Brush }
 import ./filters { Filters }
-import ./plot { Axes, CorridorEdges, CorridorFill, Layer, Trace }
+import ./plot { Axes, CorridorEdges, CorridorKey, Layer, Trace }
 
 pub view CurvesPanel() {
   <section id="curves" class="panel" aria-label="Weight lost">
@@ -22,7 +22,7 @@ pub view CurvesPanel() {
       <Tools/>
     </header>
     <Axes class="chart">
-      <Layer><CorridorFill/><AllCurves/></Layer>
+      <Layer><AllCurves/></Layer>
       <Layer><SelectedCurves/></Layer>
       <Layer><CorridorEdges/></Layer>
       if board.lit.first_where(egg => spotted.hovered == egg.id) is some(egg) {
@@ -35,7 +35,7 @@ pub view CurvesPanel() {
     <footer>
       <Filters/>
       if hatchery.corridor is not none {
-        <p class="note key"><span></span>"The corridor that hatched eggs followed"</p>
+        <p class="note key"><CorridorKey/>"The corridor that hatched eggs followed"</p>
       }
     </footer>
   </section>

@@ -31,3 +31,12 @@ test "an example that's pressed twice is one step to undo" {
   tab.click("Undo")
   expect boxes(tab) == [] and tab.is_disabled("Undo")
 }
+
+test "the corridor's key has the same marks as the chart, where no curve is drawn over them" {
+  tab = open_tab("/")
+  for (mark, count) in [(".corridor-glow", 1), (".corridor-edge", 2), (".corridor-fill", 0)] {
+    expect tab.count(css(".key {mark}")) == count and tab.count(css(".chart {mark}")) == count
+  }
+
+  expect tab.count(css(".layer:has(.curve) ~ .layer .corridor-glow")) == 1
+}

@@ -15,9 +15,9 @@ test "the corridor that's drawn and described is the middle nine tenths of the c
   tab = open_tab("/")
   eggs = all_eggs()
   edges = List.filled_by(41, day => corridor_on(eggs, day))
-  expect tab.attribute(css("#curves .corridor-edge:first-of-type"), "points")
+  expect tab.attribute(css(".chart .corridor-edge:first-of-type"), "points")
     == List.filled_by(41, day => "{day},{edges[day].0}").join(" ")
-  expect tab.attribute(css("#curves .corridor-edge:last-of-type"), "points")
+  expect tab.attribute(css(".chart .corridor-edge:last-of-type"), "points")
     == List.filled_by(41, day => "{day},{edges[day].1}").join(" ")
   expect tab.texts(css("#corridor-summary b")) == [percent(edges[40].0), percent(edges[40].1)]
   expect tab.has_text(css("#corridor-summary"), "of the 515 eggs that hatched")
@@ -68,15 +68,15 @@ test "the replay splits finished eggs by what the list would have said on day 21
 
 test "no box, pick or pressed outcome changes the corridor or what's said about it" {
   tab = open_tab("/")
-  (panel, shape) = (css("[aria-label='The corridor']"), css("#curves .corridor-fill"))
-  (said, drawn) = (tab.texts(panel), tab.attribute(shape, "points"))
+  (panel, shape) = (css("[aria-label='The corridor']"), css(".chart .corridor-glow"))
+  (said, drawn) = (tab.texts(panel), tab.attribute(shape, "d"))
   expect said.size == 1 and drawn is not none
   tab.click("Lost too much")
   for target in ["[data-pen='3']", "[data-wait=fresh]", "[data-tray=C1]", ".outcome.hatched"] {
     tab.click(css(target))
   }
 
-  expect tab.texts(panel) == said and tab.attribute(shape, "points") == drawn
+  expect tab.texts(panel) == said and tab.attribute(shape, "d") == drawn
 }
 
 test "each column is as tall as its rate, and the corridor is shaded between its edges" {

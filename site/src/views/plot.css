@@ -20,6 +20,7 @@
 .layer :global(polyline) { fill: none; stroke-linejoin: round; vector-effect: non-scaling-stroke }
 
 .corridor-fill { fill: var(--corridor); opacity: 0.6 }
+.corridor-glow { fill: none; stroke: var(--corridor); stroke-width: 5; vector-effect: non-scaling-stroke }
 .corridor-edge { stroke: var(--ink); stroke-width: 1.5; stroke-dasharray: 5 4 }
 
 .halo { stroke: var(--shell); stroke-width: 6 }

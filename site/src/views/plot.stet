@@ -45,8 +45,21 @@ pub view CorridorFill() {
 pub view CorridorEdges() {
   corridor = hatchery.corridor else return
 
-  <polyline class="corridor-edge" points={scale.points(corridor.bands.map(band => band.low))}/>
-  <polyline class="corridor-edge" points={scale.points(corridor.bands.map(band => band.high))}/>
+  <Edges
+    low={scale.points(corridor.bands.map(band => band.low))}
+    high={scale.points(corridor.bands.map(band => band.high))}
+  />
+}
+
+// The key is drawn with the chart's own marks, so that the two can't differ.
+pub view CorridorKey() {
+  <svg width="28" height="16" aria-hidden="true"><Edges low="0,13 28,13" high="0,3 28,3"/></svg>
+}
+
+view Edges(low: Str, high: Str) {
+  <path class="corridor-glow" d="M{low} M{high}"/>
+  <polyline class="corridor-edge" points={low}/>
+  <polyline class="corridor-edge" points={high}/>
 }
 
 // One egg's curve in bold, and its forecast if it has one.
