@@ -3,7 +3,7 @@
 import ./corridor { Band }
 import ./egg { final_day }
 
-// No made-up egg loses more than this.
+// The top of the chart. No made-up egg loses more than this, but a real one may.
 pub const top_loss = 2400
 
 pub fn across(day: Int) -> F64 { 100.0 * F64(day) / F64(final_day) }

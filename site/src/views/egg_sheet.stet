@@ -51,9 +51,13 @@ pub view EggSheet(egg: Egg) {
         <Layer><CorridorFill/><CorridorEdges/><Trace egg={egg}/></Layer>
       </Axes>
       <Facts egg={egg}/>
-      <button class="primary" on.click={find_eggs_like(egg)}>
-        "See how eggs like this one did"
-      </button>
+      if questions.like(egg).all(box => box.holds(egg)) {
+        <button class="primary" on.click={find_eggs_like(egg)}>
+          "See how eggs like this one did"
+        </button>
+      } else {
+        <p class="note">"Its curve goes off the top of the chart, where no box can follow it."</p>
+      }
       <Weighings egg={egg}/>
     </article>
   </dialog.Sheet>

@@ -126,7 +126,9 @@ view RateColumns() {
       >
         <b>{words.rate(rate)}</b>
         <span style.height="{rate?.percent() else 0}%"></span>
-        <small>"{from}%"</small>
+        <small>
+          if i == 0 and @losses.any(loss => loss < least_loss) { "≤" } "{from}%"
+        </small>
       </div>
     }
   </div>

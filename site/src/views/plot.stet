@@ -23,12 +23,13 @@ pub view Axes(children: view(), ...div) {
   </div>
 }
 
-// A drawing whose x is a day and whose y is a loss.
+// A drawing whose x is a day and whose y is a loss. What goes off the chart is cut off.
 pub view Layer(children: view()) {
   <svg
     class="layer"
     viewBox="0 -{top_loss} {final_day} {top_loss}"
     preserveAspectRatio="none"
+    overflow="hidden"
     aria-hidden="true"
   >
     <g transform="scale(1 -1)">children()</g>
