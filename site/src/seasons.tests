@@ -1,7 +1,7 @@
 // What the page makes of loaded seasons. The figures are the ticket's.
-import test_tabs { BrowserTab, css }
+import test_tabs { BrowserTab, css, open_tab }
 import ./driving { boxes, choose_file, open_with }
-import ./rules/files { egg_row, file_of, one_egg, the_twenty }
+import ./rules/files { egg_row, file_of, large_file, one_egg, the_twenty }
 
 with test_tabs
 
@@ -116,4 +116,19 @@ test "a corridor that's wider than the columns is shaded within them" {
   expect corridor_ends(tab) == ["3.00%", "37.00%"]
   expect tab.count(css(".column[data-tip='Under 8%: 4 of 4 hatched']")) == 1
   expect tab.bounding_box(css(".shade")) == tab.bounding_box(css(".rate-columns"))
+}
+
+test "long names and a full hatchery fit a phone, a tablet and a laptop" {
+  set_time_limit(120s)
+  long = "Nala_the_Magnificent_of_Oudtshoorn_and_the_Little_Karoo"
+  tab = open_tab("/")
+  choose_file(tab, large_file(144).replace("Hen 1,", "{long},"), name: "{long}.csv")
+  tab.click(css("[data-pen='1']"))
+  for width in [360, 768, 1280] {
+    tab.resize(width, 800)
+    expect not tab.overflows_horizontally(css("html"))
+    name = css("[data-pen='1'] .parents")
+    expect not tab.overflows_horizontally(name)
+    expect not tab.bounding_box(name).overlaps(tab.bounding_box(css("[data-pen='1'] .bar")))
+  }
 }

@@ -12,7 +12,7 @@
   white-space: nowrap;
 }
 
-.picked { padding-left: 10px }
+.picked { height: auto; min-height: 30px; padding-left: 10px; white-space: normal; overflow-wrap: anywhere }
 .filter b { padding: 0 6px; border-radius: 5px; background: var(--ink); color: var(--shell) }
 
 input {

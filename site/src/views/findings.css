@@ -8,7 +8,7 @@
 
 h3 { margin-top: 6px; font-size: 13px; font-weight: 600 }
 
-.rate-columns { position: relative; display: flex; height: 150px; margin: 8px 0 20px 6px }
+.rate-columns { position: relative; display: flex; height: 150px; margin: 14px 0 20px 6px }
 .shade { position: absolute; inset-block: 0; background: var(--corridor); opacity: 0.6 }
 
 .column {

@@ -1,4 +1,10 @@
-.waits { display: grid; flex: 1; grid-template-columns: auto repeat(5, minmax(0, 1fr)); min-height: 220px }
+.waits {
+  display: grid;
+  flex: 1;
+  grid-template-columns: auto repeat(5, minmax(0, 1fr));
+  min-height: 220px;
+  max-height: 480px;
+}
 
 .headings, .wait {
   display: grid;

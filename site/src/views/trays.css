@@ -1,4 +1,5 @@
-.cabinets { display: grid; grid-template-columns: repeat(3, minmax(0, 1fr)); gap: 8px }
+/* Up to three cabinets share a row. */
+.cabinets { display: grid; grid-template-columns: repeat(auto-fit, minmax(30%, 1fr)); gap: 8px }
 
 @media (width < 720px) {
   .cabinets { grid-template-columns: minmax(0, 1fr) }
