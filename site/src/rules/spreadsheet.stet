@@ -13,7 +13,9 @@ pub fn write(eggs: [Egg]) -> Text {
     sheet.write_row(facts(egg) + List.filled_by(final_day + 1, day => loss_on(egg, day)))
   }
 
-  sheet.take_text()
+  // Without this mark, Excel would garble a name that has an accent.
+  text = sheet.take_text()
+  if text.size == text.char_count() { text } else { "\u{feff}{text}" }
 }
 
 pub fn facts(egg: Egg) -> List<Text> {
