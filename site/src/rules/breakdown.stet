@@ -68,10 +68,9 @@ pub const least_loss = 600
 pub const column_width = 200
 pub const column_count = 9
 
-// The first and last columns also take whatever is beyond them.
+// The first and last columns also take whatever is beyond them. An egg with no ending is in none.
 fn column_of(egg: Egg) -> Int {
-  require has_ending(egg)
-
+  if not has_ending(egg) { return -1 }
   ((carried_loss(egg, final_day) - least_loss) / column_width).clamp(0, column_count - 1)
 }
 

@@ -3,7 +3,7 @@ import ./egg {
   Day, Egg, Grams, Incubator, Outcome, Pen, PenNumber, Shelf, Tray, Weights, final_day,
 }
 import ./sheet { Fault }
-import ./weighing { curve_through, passes_through }
+import ./weighing { curve_through, never_exceeds_first, passes_through }
 
 // The columns that every file has. `rule` is both the page's explanation and part of a fault.
 pub table Fact | heading: Str  | rule: Str {
@@ -25,8 +25,6 @@ pub data Entry { row: Int, facts: List<Text>, days: List<Text> }
   where facts.size == Fact.all.size and days.size == final_day
 
 pub fn Entry.cell(self, fact: Fact) -> Str { @facts[Int(fact)] }
-
-fn Entry.weight_cell(self, day: Int) -> Str { @days[day - 1] }
 
 fn whole(cell: Str, least: Int, most: Int) -> Int? {
   number = try cell.parse_digits(10)
@@ -81,48 +79,107 @@ fn Entry.fault(self, heading: Str, cell: Str, rule: Str) -> Fault {
   Fault { row: @row, heading, problem: "It’s {found}, but should be {rule}." }
 }
 
-pub fn Entry.faults(self) -> List<Fault> {
-  var faults = List<Fault>()
-  for fact in Fact.all {
-    if not @has_good(fact) { faults.push(@fault(fact.heading, @cell(fact), fact.rule)) }
+spec fn is_number(cell: Str, least: Int, most: Int) -> Bool {
+  cell.parse_digits(10) is some(number) and least <= number <= most
+}
+
+// The ticket's limits on a row. Which words are outcomes and trays is left to the code.
+pub spec fn is_good(entry: Entry) -> Bool {
+  first = entry.cell(:first_weight).parse_digits(10) else 0
+  is_number(entry.cell(:egg), 1, 999_999)
+    and entry.outcome() is not none
+    and is_number(entry.cell(:pen), 1, 30)
+    and entry.cell(:hen).size > 0
+    and entry.cell(:cock).size > 0
+    and is_number(entry.cell(:stored), 0, 60)
+    and is_number(entry.cell(:week), 1, 53)
+    and entry.tray() is not none
+    and 500 <= first <= 3000
+    and every cell in entry.days { cell.size == 0 or is_number(cell, (first + 1) / 2, first) }
+}
+
+// The egg has its row's facts, and just its row's weighings, which its curve passes through.
+pub spec fn is_egg_of(egg: Egg, entry: Entry) -> Bool {
+  entry.cell(:egg).parse_digits(10) == egg.id
+    and entry.outcome() == egg.outcome
+    and entry.cell(:pen).parse_digits(10) == egg.pen.number
+    and entry.cell(:hen) == egg.pen.hen
+    and entry.cell(:cock) == egg.pen.cock
+    and entry.cell(:stored).parse_digits(10) == egg.stored_days
+    and entry.cell(:week).parse_digits(10) == egg.week_set
+    and entry.tray() == egg.tray
+    and are_weights_of(egg.weights, entry)
+    and passes_through(egg.curve, egg.weights)
+}
+
+spec fn are_weights_of(weights: [Grams?], entry: Entry) -> Bool {
+  is_weight_in(entry.cell(:first_weight), weights, 0)
+    and every day in 1..=40 { is_weight_in(entry.days[day - 1], weights, day) }
+}
+
+spec fn is_weight_in(cell: Str, weights: [Grams?], day: Int) -> Bool {
+  if 0 <= day < weights.size and weights[day] is some(grams) {
+    cell.parse_digits(10) == grams
+  } else {
+    cell.size == 0
   }
+}
 
+pub fn Entry.faults(self) -> List<Fault> {
+  claim result.is_empty() == is_good(self)
+
+  bad_facts = Fact.all.filter(fact => not @has_good(fact))
+  bad_facts.map(fact => @fault(fact.heading, @cell(fact), fact.rule)) + @weight_faults()
+}
+
+fn Entry.weight_faults(self) -> List<Fault> {
   (least, most) = @later_range()
-  for day in 1..=final_day {
-    if @weight_cell(day).is_empty() or whole(@weight_cell(day), least, most) is not none {
-      continue
-    }
+  var faults = List<Fault>()
+  for at, cell in @days {
+    invariant faults.is_empty()
+      == every done in @days[..at] { done.size == 0 or is_number(done, least, most) }
 
+    if cell.is_empty() or whole(cell, least, most) is not none { continue }
     rule = "blank, or whole grams from {least} to {most} (half of Day 0’s weight to all of it)"
-    faults.push(@fault(day_heading(day), @weight_cell(day), rule))
+    faults.push(@fault(day_heading(at + 1), cell, rule))
   }
 
   faults
 }
 
-// This is none only for a row that has faults.
-pub fn Entry.egg(self) -> Egg? {
-  weights = try @weights()
+pub fn Entry.egg(self) -> Egg {
+  proved require is_good(self)
+  claim never panics
+  claim is_egg_of(result, self)
+
+  weights = @weights()
   Egg {
-    id: try @id(),
-    pen: Pen { number: try @pen_number(), hen: @cell(:hen), cock: @cell(:cock) },
-    stored_days: try @stored_days(),
-    week_set: try @week_set(),
-    tray: try @tray(),
+    id: good(@id()),
+    pen: Pen { number: good(@pen_number()), hen: @cell(:hen), cock: @cell(:cock) },
+    stored_days: good(@stored_days()),
+    week_set: good(@week_set()),
+    tray: good(@tray()),
     curve: curve_through(weights),
     weights,
-    outcome: try @outcome(),
+    outcome: good(@outcome()),
   }
 }
 
-fn Entry.weights(self) -> Weights? {
-  (least, most) = @later_range()
-  var weights: List<Grams?> = [try @first_weight()]
-  for day in 1..=final_day {
-    if @weight_cell(day).is_empty() { continue }
-    weights.grow_by(day - weights.size, none)
-    weights.push(try whole(@weight_cell(day), least, most))
+fn good<T>(take value: T?) -> T { value else panic("the row has no faults") }
+
+fn Entry.weights(self) -> Weights {
+  proved require is_good(self)
+  claim never panics
+  claim are_weights_of(result, self) and never_exceeds_first(result)
+
+  weighed_days = if @days.find_last_where(cell => not cell.is_empty()) is some(at) {
+    at + 1
+  } else {
+    0
   }
 
-  weights
+  List.filled_by(weighed_days + 1, day => {
+    cell = if day == 0 { @cell(:first_weight) } else { @days[day - 1] }
+    if cell.is_empty() { none } else { Grams.of(good(cell.parse_digits(10))) }
+  })
 }

@@ -1,7 +1,7 @@
 // Reads a hatchery's own records, which load whole or not at all.
 import csv
 import ./egg { Egg, final_day }
-import ./entry { Entry, Fact, day_heading }
+import ./entry { Entry, Fact, day_heading, is_egg_of, is_good }
 import ./sheet { Fault, Row }
 import ./spreadsheet
 
@@ -23,11 +23,55 @@ pub fn read(text: Str) -> Records {
   Records { eggs: eggs_under(rows[0], rows[1..]), ignored: unknown_columns(rows[0], rows[1..]) }
 }
 
+spec fn has_each_egg_once(entries: [Entry]) -> Bool {
+  every later in 0..entries.size {
+    every earlier in 0..later {
+      entries[later].id() is none or entries[later].id() != entries[earlier].id()
+    }
+  }
+}
+
+spec fn has_one_name_to_a_pen(entries: [Entry], parent: Fact) -> Bool {
+  every a in entries {
+    every b in entries {
+      if a.pen_number() is not none and a.pen_number() == b.pen_number() {
+        a.cell(parent).size == 0 or b.cell(parent).size == 0 or a.cell(parent) == b.cell(parent)
+      }
+    }
+  }
+}
+
 fn eggs_under(headings: Row, rows: [Row]) -> List<Egg> {
+  spec given = entries_under(headings, rows)
+
+  // Every row becomes exactly one egg, or none does.
+  claim if succeeds {
+    result.size == rows.size and every i, egg in result { is_egg_of(egg, given[i]) }
+  }
+
+  // A file is refused only if it breaks a rule.
+  claim succeeds
+    == (heading_faults(headings).is_empty()
+      and 1 <= rows.size <= 5000
+      and not rows.any(row => overflows(row, headings))
+      and (every entry in given { is_good(entry) })
+      and has_each_egg_once(given)
+      and has_one_name_to_a_pen(given, :hen)
+      and has_one_name_to_a_pen(given, :cock))
+
+  // The page finds an egg by its number, and names a pen's parents from any one of its eggs.
+  claim if succeeds {
+    every i, a in result {
+      every j, b in result {
+        (i == j or a.id != b.id) and (a.pen.number != b.pen.number or a.pen == b.pen)
+      }
+    }
+  }
+
   entries = entries_under(headings, rows)
   faults = heading_faults(headings) + shape_faults(headings, rows) + cell_faults(entries)
   if not faults.is_empty() { fail refusal(headings, faults) }
-  entries.map(entry => entry.egg() else panic("a row with no faults is an egg"))
+  entries.map(entry => entry.egg())
 }
 
 fn known_headings() -> List<Text> {
@@ -84,7 +128,15 @@ fn heading_faults(headings: Row) -> List<Fault> {
   faults
 }
 
+// A stray comma would have pushed such a row's weights under the wrong days.
+fn overflows(row: Row, headings: Row) -> Bool {
+  row.cells.size > headings.cells.size and row.cells[headings.cells.size..].any(cell => cell != "")
+}
+
 fn shape_faults(headings: Row, rows: [Row]) -> List<Fault> {
+  claim result.is_empty()
+    == (1 <= rows.size <= 5000 and not rows.any(row => overflows(row, headings)))
+
   var faults = List<Fault>()
   if rows.is_empty() {
     faults.push(Fault {
@@ -99,18 +151,18 @@ fn shape_faults(headings: Row, rows: [Row]) -> List<Fault> {
     faults.push(Fault { row: row.number, problem })
   }
 
-  // A stray comma would have pushed this row's weights under the wrong days.
-  for row in rows {
-    if row.cells.size > headings.cells.size
-        and row.cells[headings.cells.size..].any(cell => cell != "") {
-      faults.push(Fault { row: row.number, problem: "It has more cells than there are headings." })
-    }
-  }
-
-  faults
+  faults + rows.filter(row => overflows(row, headings)).map(row => {
+    Fault { row: row.number, problem: "It has more cells than there are headings." }
+  })
 }
 
 fn cell_faults(entries: [Entry]) -> List<Fault> {
+  claim result.is_empty()
+    == ((every entry in entries { is_good(entry) })
+      and has_each_egg_once(entries)
+      and has_one_name_to_a_pen(entries, :hen)
+      and has_one_name_to_a_pen(entries, :cock))
+
   entries.flat_map(entry => entry.faults())
     + repeated_eggs(entries)
     + other_names(entries, :hen)
@@ -118,8 +170,15 @@ fn cell_faults(entries: [Entry]) -> List<Fault> {
 }
 
 fn repeated_eggs(entries: [Entry]) -> List<Fault> {
+  claim result.is_empty() == has_each_egg_once(entries)
+
   var first_rows = Map<Int, Int>(), faults = List<Fault>()
-  for entry in entries {
+  for at, entry in entries {
+    invariant faults.is_empty() == has_each_egg_once(entries[..at])
+    invariant every used: Int {
+      first_rows.has(used) == any done in 0..at { entries[done].id() == used }
+    }
+
     id = entry.id() else continue
     if first_rows.get(id) is some(row) {
       problem = "Egg {id} is already in row {row}."
@@ -134,8 +193,23 @@ fn repeated_eggs(entries: [Entry]) -> List<Fault> {
 
 // The rows that give their pen another hen, or another cock, than its first row did.
 fn other_names(entries: [Entry], parent: Fact) -> List<Fault> {
+  claim result.is_empty() == has_one_name_to_a_pen(entries, parent)
+
   var firsts = Map<Int, (Text, Int)>(), faults = List<Fault>()
-  for entry in entries {
+  for at, entry in entries {
+    invariant faults.is_empty() == has_one_name_to_a_pen(entries[..at], parent)
+    invariant every number, (named, _) in firsts {
+      named.size > 0
+        and any done in entries[..at] { done.pen_number() == number and done.cell(parent) == named }
+    }
+
+    invariant every done in entries[..at] {
+      if done.pen_number() is some(number) and done.cell(parent).size > 0 {
+        firsts.get(number) is some((named, _))
+          and (named == done.cell(parent) or not faults.is_empty())
+      }
+    }
+
     (pen, name) = (entry.pen_number() else continue, entry.cell(parent))
     if name.is_empty() { continue }
     if firsts.get(pen) is some((first, row)) {

@@ -15,6 +15,16 @@ pub fn pens(eggs: [Egg]) -> List<Pen> {
 
   var found = List<Pen>()
   for number in 1..=most_pens {
+    invariant every egg in eggs {
+      egg.pen.number >= number or any pen in found { pen.number == egg.pen.number }
+    }
+
+    invariant every pen in found {
+      pen.number < number and any egg in eggs { egg.pen == pen }
+    }
+
+    invariant every i in 1..found.size { found[i - 1].number < found[i].number }
+
     if eggs.first_where(egg => egg.pen.number == number) is some(egg) { found.push(egg.pen) }
   }
 

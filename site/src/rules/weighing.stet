@@ -45,6 +45,19 @@ pub fn curve_through(weights: Weights) -> Curve {
 }
 
 fn loss_on(weights: Weights, day: Day) -> Loss {
+  require day < weights.size
+  claim if weights[day] is some(grams) {
+    is_rounded_share(result, first_weight(weights) - grams, first_weight(weights))
+  }
+
+  claim every before in 0..day {
+    every after in day + 1..weights.size {
+      if every between in before + 1..after { weights[between] is none } {
+        is_on_line(result, weights, before, day, after)
+      }
+    }
+  }
+
   first = first_weight(weights)
   if weights[day] is some(grams) { return rounded_share(first - grams, first) }
   (before, earlier) = weighing_by(weights, day)
@@ -53,7 +66,12 @@ fn loss_on(weights: Weights, day: Day) -> Loss {
   rounded_share(whole - earlier * (after - day) - later * (day - before), whole)
 }
 
-fn rounded_share(lost: Int, whole: Int) -> Loss { (20_000 * lost + whole) / (2 * whole) }
+fn rounded_share(lost: Int, whole: Int) -> Loss {
+  require 0 <= lost <= whole and whole > 0
+  claim is_rounded_share(result, lost, whole)
+
+  (20_000 * lost + whole) / (2 * whole)
+}
 
 // The last weighing that's on `day` or before it.
 pub fn weighing_by(weights: Weights, day: Day) -> (Day, Grams) {
@@ -69,9 +87,19 @@ pub fn weighing_by(weights: Weights, day: Day) -> (Day, Grams) {
 
 // The first weighing that's on `day` or after it.
 fn weighing_from(weights: Weights, day: Day) -> (Day, Grams) {
+  claim day <= result.0 < weights.size and weights[result.0] == result.1
+  claim every earlier in day..result.0 { weights[earlier] is none }
+
   for later in day..weights.size {
     if weights[later] is some(grams) { return (later, grams) }
   }
 
   panic("the last day is weighed")
+}
+
+// A later weighing never changes a curve up to an earlier one, which is what lets a replay use it.
+pub proof fn later_weighings_change_nothing(so_far: Weights, whole: Weights, day: Day) {
+  require never_exceeds_first(so_far) and never_exceeds_first(whole)
+  require day < so_far.size <= whole.size and every past, weight in so_far { whole[past] == weight }
+  claim curve_through(so_far)[day] == curve_through(whole)[day]
 }
