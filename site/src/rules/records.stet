@@ -174,6 +174,7 @@ fn repeated_eggs(entries: [Entry]) -> List<Fault> {
 
   var first_rows = Map<Int, Int>(), faults = List<Fault>()
   for at, entry in entries {
+    // A fault has been found just if the rows so far repeat a number.
     invariant faults.is_empty() == has_each_egg_once(entries[..at])
     invariant every used: Int {
       first_rows.has(used) == any done in 0..at { entries[done].id() == used }
@@ -197,6 +198,7 @@ fn other_names(entries: [Entry], parent: Fact) -> List<Fault> {
 
   var firsts = Map<Int, (Text, Int)>(), faults = List<Fault>()
   for at, entry in entries {
+    // A fault has been found just if the rows so far give a pen two names.
     invariant faults.is_empty() == has_one_name_to_a_pen(entries[..at], parent)
     invariant every number, (named, _) in firsts {
       named.size > 0

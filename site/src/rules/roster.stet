@@ -23,8 +23,6 @@ pub fn pens(eggs: [Egg]) -> List<Pen> {
       pen.number < number and any egg in eggs { egg.pen == pen }
     }
 
-    invariant every i in 1..found.size { found[i - 1].number < found[i].number }
-
     if eggs.first_where(egg => egg.pen.number == number) is some(egg) { found.push(egg.pen) }
   }
 
