@@ -132,3 +132,30 @@ test "long names and a full hatchery fit a phone, a tablet and a laptop" {
     expect not tab.bounding_box(name).overlaps(tab.bounding_box(css("[data-pen='1'] .bar")))
   }
 }
+
+test "eggs with the wildest weighings that a file allows can all be listed, opened and boxed" {
+  set_time_limit(120s)
+  courses: List<List<(Int, Int)>> = [
+    [],
+    [(7, 500)],
+    [(7, 500), (14, 1000)],
+    [(28, 500), (35, 1000)],
+    [(40, 500)],
+    [(40, 1000)],
+  ]
+  others = List.filled_by(12, i => egg_row(21 + i, ["", "Died late"][i % 2], courses[i / 2]))
+  course = each(courses[3], courses[4], courses[5])
+  tab = open_with(file_of(List.filled_by(20, i => egg_row(i + 1, "Hatched", course)) + others))
+  for control in ["Lost too much", "Lost too little", "Stayed on course", "Add a box", "Clear"] {
+    tab.click(control)
+  }
+
+  expect corridor_ends(tab).size == 2 and tab.count(css("#lists tbody tr .ahead")) > 0
+  tab.click("Selected eggs (32)")
+  tab.type("Rows per page", "50")
+  for id in 20..=32 {
+    tab.click("Open egg {id}")
+    expect tab.count(css("dialog .story")) == 1 and tab.count(css("dialog tbody tr")) > 0
+    tab.click("Close")
+  }
+}
