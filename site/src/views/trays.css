@@ -14,6 +14,10 @@
 .tray { grid-template-columns: minmax(1.6rem, auto) 1fr 2.4rem }
 .passed-over { opacity: 0.45 }
 
+.air { padding: 1px 5px 3px }
+.air > * { white-space: nowrap }
+.air b { color: var(--ink) }
+
 .name { display: grid; justify-items: start }
 .alarm { display: flex; align-items: center; gap: 1px; font-size: 11px; font-weight: 700; position: relative }
 .alarm :global(svg) { width: 11px; height: 11px }

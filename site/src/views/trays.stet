@@ -2,7 +2,9 @@
 import icons { Icon }
 import ../board
 import ../hatchery
+import ../rules/air
 import ../rules/breakdown
+import ../rules/corridor { Corridor }
 import ../rules/egg { Incubator, Tray }
 import ../rules/selection { Place }
 import ../rules/tally { Tally }
@@ -48,8 +50,22 @@ view Cabinet(incubator: Incubator, trays: [Tray]) {
       <b>"Incubator {incubator.letter}"</b>
       <Score tally={@tally}/>
     </button>
+    if hatchery.corridor is some(corridor) { <AirCost incubator={incubator} corridor={corridor}/> }
     for tray in trays key tray.shelf { <TrayRow tray={tray}/> }
   </div>
+}
+
+// This is about the whole season, so it reads nothing from the board.
+view AirCost(incubator: Incubator, corridor: Corridor) {
+  live cost = air.cost(hatchery.eggs, corridor, incubator)
+
+  <p class="note air">
+    "Lost this season: "
+    <span>"{@cost.too_dry.with_commas()} too dry,"</span>
+    " "
+    <span>"{@cost.too_damp.with_commas()} too damp"</span>
+    if @cost.verdict() is some(verdict) { ". "<b>{verdict.label}</b> }
+  </p>
 }
 
 view TrayRow(tray: Tray) {

@@ -1,6 +1,10 @@
 import test_tabs { BrowserTab, css, open_tab }
-import ../driving { all_eggs, counts, drag, expect_row_of, hatch_rate, shows_just, stays }
+import ../driving {
+  all_eggs, boxes, choose_file, corridor_on, counts, drag, expect_row_of, hatch_rate, open_with,
+  shows_just, stays,
+}
 import ../rules/egg { Egg }
+import ../rules/files { egg_row, file_of, the_twenty }
 
 with test_tabs
 
@@ -62,4 +66,87 @@ test "a picked storage time narrows the trays, and each egg is lit in its own pl
     expect tab.count(css(cell)) == 1
     expect tab.count(css("{cell}.counted")) == Int(egg.stored_days >= 13)
   }
+}
+
+fn air_lines(tab: BrowserTab) -> List<Text> { tab.texts(css(".incubator + .air")) }
+
+const nothing_lost = "Lost this season: 0 too dry, 0 too damp"
+
+test "chicks outside the corridor aren't lost, and with no corridor there's no line" {
+  tab = open_with(file_of(the_twenty()))
+  expect air_lines(tab) == [nothing_lost]
+  choose_file(tab, file_of(the_twenty()).replace("20,Hatched", "20,Died late"))
+  expect air_lines(tab) == [] and tab.is_visible("Incubator D")
+}
+
+test "an egg that died on the corridor's edge wasn't lost to the air" {
+  tab = open_with(
+    file_of(
+      the_twenty() + [
+        egg_row(21, "Died late", [(40, 843)]),
+        egg_row(22, "Died late", [(40, 844)]),
+        egg_row(23, "Died early", [(40, 879)]),
+        egg_row(24, "Died late", [(40, 878)]),
+      ]
+    )
+  )
+  expect air_lines(tab) == ["Lost this season: 1 too dry, 1 too damp"]
+}
+
+test "an egg that's carried on from day 35 counts, and one that stopped too soon doesn't" {
+  tab = open_with(
+    file_of(
+      the_twenty()
+        + [egg_row(21, "Died late", [(28, 874), (35, 839)]), egg_row(22, "Died early", [(14, 900)])]
+    )
+  )
+  expect air_lines(tab) == ["Lost this season: 1 too dry, 0 too damp"]
+}
+
+// The twenty are in D. The dry eggs are in tray A1, and the damp ones in A2.
+fn open_with_deaths(dry: Int, damp: Int) -> BrowserTab {
+  deaths = List.filled_by(dry + damp, i => {
+    (tray, grams) = if i < dry { ("A1", 800) } else { ("A2", 900) }
+    egg_row(21 + i, "Died late", [(40, grams)]).replace("D7", tray)
+  })
+
+  open_with(file_of(the_twenty() + deaths))
+}
+
+test "an incubator runs dry or damp when one count is 5 or more, and twice the other" {
+  (dry, damp, line) = each(
+    (4, 0, "4 too dry, 0 too damp"),
+    (5, 0, "5 too dry, 0 too damp. Runs dry"),
+    (6, 3, "6 too dry, 3 too damp. Runs dry"),
+    (5, 3, "5 too dry, 3 too damp"),
+    (2, 5, "2 too dry, 5 too damp. Runs damp"),
+  )
+  expect air_lines(open_with_deaths(dry, damp)) == ["Lost this season: {line}", nothing_lost]
+}
+
+test "a box and a picked tray leave each incubator's line as it was" {
+  tab = open_with_deaths(6, 3)
+  lines: List<Text> = ["Lost this season: 6 too dry, 3 too damp. Runs dry", nothing_lost]
+  drag(tab, (39.9, 12.0), (39.8, 16.0))
+  expect boxes(tab) == ["Box 1: Day 40, 12.0–16.0%"]
+  expect tab.texts(css("#selected-count b")) == ["20"] and air_lines(tab) == lines
+  tab.click(css("[data-tray=D7]"))
+  expect tab.texts(css(".picked")) == ["Tray D7"] and air_lines(tab) == lines
+}
+
+test "the made-up incubators' lines count their own deaths, whatever is selected" {
+  tab = open_tab(each("/", "/?show=box-20-22-90-140_pen-3_stored-long_incubator-B"))
+  (low, high) = corridor_on(all_eggs(), 40)
+  deaths = all_eggs().filter(egg => egg.outcome.name.starts_with("died"))
+  lost = ["A", "B", "C"].map(letter => {
+    endings = deaths.filter(egg => egg.tray.incubator.letter == letter).map(egg => egg.curve[40])
+    (endings.count(loss => loss > high), endings.count(loss => loss < low))
+  })
+
+  expect lost == [(11, 30), (16, 13), (40, 10)]
+  expect air_lines(tab) == [
+    "Lost this season: 11 too dry, 30 too damp. Runs damp",
+    "Lost this season: 16 too dry, 13 too damp",
+    "Lost this season: 40 too dry, 10 too damp. Runs dry",
+  ]
 }
