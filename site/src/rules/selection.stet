@@ -83,17 +83,38 @@ pub fn count_too_young(eggs: [Egg], boxes: [Timebox]) -> Size {
       and not was_weighed_outside(egg, boxes)
   })
 
-  eggs.count(egg => {
-    egg.outcome == :incubating
-      and boxes.any(box => egg.age() < box.last_day)
-      and boxes.all(box => has_kept_to(egg, box))
+  eggs.count(egg => egg.outcome == :incubating and only_stops_short(egg, boxes))
+}
+
+// The finished eggs that are left out only because their weighings stop before a box ends.
+pub fn count_stopped_short(eggs: [Egg], boxes: [Timebox]) -> Size {
+  claim result == eggs.count(egg => {
+    egg.outcome != :incubating
+      and not stays_within_all(egg, boxes)
+      and not was_weighed_outside(egg, boxes)
   })
+
+  eggs.count(egg => egg.outcome != :incubating and only_stops_short(egg, boxes))
+}
+
+// No egg is dropped without a word, or counted twice. Each is selected, or has a curve that's seen
+// to leave a box, or is in one of the two counts.
+pub proof fn every_egg_is_accounted_for(eggs: [Egg], boxes: [Timebox]) {
+  claim eggs.size
+    == inside(eggs, boxes).size
+      + eggs.count(egg => was_weighed_outside(egg, boxes))
+      + count_too_young(eggs, boxes)
+      + count_stopped_short(eggs, boxes)
 }
 
 // An egg that's finished, or has been weighed to the end, is never put down as too young.
 pub proof fn no_finished_egg_is_too_young(eggs: [Egg], boxes: [Timebox]) {
   claim count_too_young(eggs, boxes)
     <= eggs.count(egg => egg.outcome == :incubating and egg.curve.size <= 40)
+}
+
+fn only_stops_short(egg: Egg, boxes: [Timebox]) -> Bool {
+  boxes.any(box => egg.age() < box.last_day) and boxes.all(box => has_kept_to(egg, box))
 }
 
 fn has_kept_to(egg: Egg, box: Timebox) -> Bool {

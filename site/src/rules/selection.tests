@@ -1,3 +1,4 @@
+import ./egg { Outcome }
 import ./samples { egg_with, in_pen }
 
 const box = Timebox { first_day: 1, last_day: 3, low: 100, high: 300 }
@@ -29,6 +30,25 @@ test "an egg that hasn't reached the end of a box is left out, and too young if 
   curves: List<List<Int>> = [[0], [0, 100, 200], [0, 100, 400], [0, 100, 200, 300]]
   expect count_too_young(curves.map(curve => egg_with(curve, outcome: :incubating)), [box]) == 2
   expect count_too_young(curves.map(curve => egg_with(curve, outcome: :died_early)), [box]) == 0
+}
+
+test "a finished egg stopped short if it ends before a box does, and has left none" {
+  gate = Timebox { first_day: 5, last_day: 5, low: 0, high: 900 }
+  outcome = each(Outcome.all)
+  curves: List<List<Int>> = [
+    [0],
+    [0, 100, 200],
+    [0, 100, 400],
+    [0, 100, 200, 300],
+    [0, 99, 200, 300],
+  ]
+  eggs = curves.map(curve => egg_with(curve, outcome: outcome))
+  counts = (
+    count_stopped_short(eggs, []),
+    count_stopped_short(eggs, [box]),
+    count_stopped_short(eggs, [gate, box]),
+  )
+  expect counts == if outcome == :incubating { (0, 0, 0) } else { (0, 2, 3) }
 }
 
 test "picks narrow the eggs together" {

@@ -36,3 +36,6 @@ h3 small { color: var(--muted-foreground); font-size: inherit; font-weight: 400 
 
 /* It keeps room for its two longest sentences, so that nothing moves during a drag. */
 .remark { min-height: 5.6em }
+
+/* There can be a third, in a season whose finished eggs weren't all weighed to the end. */
+.remark.roomy { min-height: 8.4em }

@@ -1,7 +1,7 @@
 // What became of the selected eggs. Its rows are also the key to the page's colors.
 import ../board
 import ../hatchery
-import ../rules/egg { Outcome }
+import ../rules/egg { Outcome, final_day }
 import ../rules/scale
 import ../rules/selection
 import ../rules/tally { Rate, Tally }
@@ -73,10 +73,13 @@ view OutcomeRow(outcome: Outcome, tally: Tally) {
 
 // Explains a selection that's smaller than the farmer might expect.
 view Remark() {
-  live too_young =
-    selection.count_too_young(selection.picked(hatchery.eggs, board.picks), board.boxes)
+  live picked = selection.picked(hatchery.eggs, board.picks)
+  live too_young = selection.count_too_young(@picked, board.boxes)
+  live stopped_short = selection.count_stopped_short(@picked, board.boxes)
+  live can_stop_short =
+    hatchery.eggs.any(egg => egg.outcome != :incubating and egg.age() < final_day)
 
-  <div class="note remark">
+  <div class="note remark" class.roomy={@can_stop_short}>
     if board.boxed.is_empty() {
       <p>
         "No curve stays inside for all those days. Curves climb, so try a taller or narrower box."
@@ -87,12 +90,18 @@ view Remark() {
       <p>
         "Only the “{outcome.label}” curves are in color. The figures still count every selected egg."
       </p>
-    } else if @too_young == 0 {
+    } else if @too_young == 0 and @stopped_short == 0 {
       <p>"Press an outcome to see just its curves."</p>
     }
     if @too_young > 0 {
       <p>
         "Left out: {words.eggs(@too_young)} still incubating, too young to have passed every box."
+      </p>
+    }
+    if @stopped_short > 0 {
+      <p>
+        "Left out: {@stopped_short.with_noun("finished egg", "finished eggs")} whose weighings stop "
+        "before a box ends."
       </p>
     }
   </div>

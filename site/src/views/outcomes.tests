@@ -1,8 +1,10 @@
 import test_tabs { BrowserTab, css, open_tab }
 import ../driving {
-  all_eggs, chicks, counts, drag, fertile, fertility, finished, hatch_rate, shows_just, stays,
+  all_eggs, chicks, counts, drag, fertile, fertility, finished, hatch_rate, open_with, shows_just,
+  stays,
 }
 import ../rules/egg { Egg }
+import ../rules/files { egg_row, file_of, the_twenty }
 
 with test_tabs
 
@@ -120,4 +122,62 @@ test "nothing below the remark moves as it grows, which would shake the page dur
   before = tab.bounding_box(css(".linked")).y
   drag(tab, (20.0, 23.0), (22.0, 22.0))
   expect tab.count(css(".remark p")) == 2 and tab.bounding_box(css(".linked")).y == before
+}
+
+fn remarks(tab: BrowserTab) -> List<Text> { tab.texts(css(".remark p")) }
+
+fn stopped(eggs: Str) -> Text { "Left out: {eggs} whose weighings stop before a box ends." }
+
+const one_too_young = "Left out: 1 egg still incubating, too young to have passed every box."
+
+fn taken_out_on_day_14() -> List<Text> {
+  [
+    egg_row(21, "Died early", [(14, 951)]),
+    egg_row(22, "Died early", [(14, 900)]),
+    egg_row(23, "Incubating", [(14, 951)]),
+  ]
+}
+
+test "finished eggs that stop before a box ends are counted, unless they had left it" {
+  tab = open_with(file_of(the_twenty() + taken_out_on_day_14()))
+  tab.visit("/?show=box-14-20-0-240")
+  expect tab.texts(css("#selected-count b")) == ["20"]
+  expect remarks(tab) == [one_too_young, stopped("2 finished eggs")]
+
+  tab.type("Most loss in box 1", "9")
+  tab.press("enter")
+  expect tab.texts(css("#selected-count b")) == ["20"]
+  expect remarks(tab) == [one_too_young, stopped("1 finished egg")]
+}
+
+test "the count of eggs that stopped follows each pick, and shows while an outcome is pressed" {
+  early = egg_row(21, "Infertile", [(14, 951)])
+  tab = open_with(
+    file_of(
+      the_twenty() + [
+        early,
+        early.replace("21,", "22,").replace("12,Nala,Rex", "4,Dot,Major"),
+        early.replace("21,", "23,").replace("Rex,3,", "Rex,8,"),
+        early.replace("21,", "24,").replace("D7", "A1"),
+      ]
+    )
+  )
+  tab.visit("/?show=box-20-21-0-240")
+  expect remarks(tab) == [stopped("4 finished eggs")]
+  tab.click(css("[data-pen='12']"))
+  expect remarks(tab) == [stopped("3 finished eggs")]
+  tab.click(css("[data-wait=fresh]"))
+  expect remarks(tab) == [stopped("2 finished eggs")]
+  tab.click(css("[data-tray=D7]"))
+  expect remarks(tab) == [stopped("1 finished egg")]
+  tab.click(css(".outcome.hatched"))
+  expect remarks(tab)[1..] == [stopped("1 finished egg")]
+}
+
+test "nothing below the remark moves when it has both counts either" {
+  tab = open_with(file_of(the_twenty() + taken_out_on_day_14()))
+  tab.resize(1280, 720)
+  before = tab.bounding_box(css(".linked")).y
+  drag(tab, (20.0, 23.0), (22.0, 22.0))
+  expect remarks(tab).size == 3 and tab.bounding_box(css(".linked")).y == before
 }
