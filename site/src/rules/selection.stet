@@ -1,5 +1,5 @@
 // Which eggs the farmer has asked to see, by drawing boxes and by picking from the linked charts.
-import ./egg { Egg, Incubator, PenNumber, Tray, Wait }
+import ./egg { Day, Egg, Incubator, PenNumber, Tray, Wait }
 import ./timebox { Timebox }
 
 pub type Place = incubator(Incubator) | tray(Tray)
@@ -111,6 +111,22 @@ pub proof fn every_egg_is_accounted_for(eggs: [Egg], boxes: [Timebox]) {
 pub proof fn no_finished_egg_is_too_young(eggs: [Egg], boxes: [Timebox]) {
   claim count_too_young(eggs, boxes)
     <= eggs.count(egg => egg.outcome == :incubating and egg.curve.size <= 40)
+}
+
+// The last day of a box, if no egg was weighed that late.
+pub fn unreached_day(eggs: [Egg], boxes: [Timebox]) -> Day? {
+  claim (result is none) == every box in boxes {
+    any egg in eggs { box.last_day < egg.curve.size }
+  }
+
+  claim if result is some(day) {
+    boxes.any(box => box.last_day == day) and eggs.all(egg => egg.curve.size <= day)
+  }
+
+  // The boxes are never blamed for this while they hold an egg.
+  claim if result is not none { inside(eggs, boxes).is_empty() }
+
+  boxes.first_where(box => eggs.all(egg => egg.age() < box.last_day))?.last_day
 }
 
 fn only_stops_short(egg: Egg, boxes: [Timebox]) -> Bool {

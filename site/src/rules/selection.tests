@@ -51,6 +51,12 @@ test "a finished egg stopped short if it ends before a box does, and has left no
   expect counts == if outcome == :incubating { (0, 0, 0) } else { (0, 2, 3) }
 }
 
+test "a box's last day is unreached if no egg was weighed on it or after it" {
+  eggs = [egg_with([0]), egg_with([0, 900, 900, 900], outcome: :incubating)]
+  expect unreached_day(eggs, []) is none and unreached_day(eggs, [box]) is none
+  expect unreached_day(eggs, [box, Timebox { ..box, last_day: 4 }]) == 4
+}
+
 test "picks narrow the eggs together" {
   plain = egg_with([0])
   tray = Tray { incubator: :b, shelf: 2 }

@@ -80,7 +80,9 @@ view Remark() {
     hatchery.eggs.any(egg => egg.outcome != :incubating and egg.age() < final_day)
 
   <div class="note remark" class.roomy={@can_stop_short}>
-    if board.boxed.is_empty() {
+    if selection.unreached_day(hatchery.eggs, board.boxes) is some(day) {
+      <p>"No egg was weighed as late as day {day} this season, so try a box that ends sooner."</p>
+    } else if board.boxed.is_empty() {
       <p>
         "No curve stays inside for all those days. Curves climb, so try a taller or narrower box."
       </p>

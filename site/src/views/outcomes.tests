@@ -181,3 +181,32 @@ test "nothing below the remark moves when it has both counts either" {
   drag(tab, (20.0, 23.0), (22.0, 22.0))
   expect remarks(tab).size == 3 and tab.bounding_box(css(".linked")).y == before
 }
+
+test "a box that ends after the season's last weighing says so, and suggests no taller one" {
+  tab = open_with(file_of(the_twenty()).replace("Day 35,Day 40", "Day 34,Day 35"))
+  tab.visit("/?show=box-36-40-0-240")
+  expect tab.texts(css("#selected-count b")) == ["0"]
+  expect remarks(tab) == [
+    "No egg was weighed as late as day 40 this season, so try a box that ends sooner.",
+    stopped("20 finished eggs"),
+  ]
+
+  // Any of the boxes may be the late one, and here no curve stays in the other.
+  tab.visit("/?show=box-5-5-230-240_box-30-36-0-240")
+  expect remarks(tab)
+    == ["No egg was weighed as late as day 36 this season, so try a box that ends sooner."]
+
+  tab.visit("/?show=box-35-35-230-240")
+  expect tab.has_text(css(".remark"), "try a taller")
+}
+
+test "that no egg was weighed so late is said of the season, and not of the picks" {
+  tab = open_with(
+    file_of(the_twenty() + [egg_row(21, "Infertile", [(14, 951)]).replace("D7", "A1")])
+  )
+  tab.visit("/?show=box-20-21-0-240_tray-A-1")
+  expect remarks(tab) == [
+    "No egg matches all of that. Let go of a pen, a storage time or a tray.",
+    stopped("1 finished egg"),
+  ]
+}
