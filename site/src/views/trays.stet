@@ -23,7 +23,7 @@ pub view TraysPanel() {
     <header>
       <h2>"Incubator trays"</h2>
       <p class="note">
-        "Each week starts a row. Rates are chicks per fertile egg."
+        "Eggs are in order of week. Rates are chicks per fertile egg."
         if not hatchery.warnings.is_empty() { " Ringed eggs are heading off course." }
       </p>
     </header>

@@ -150,3 +150,21 @@ test "the made-up incubators' lines count their own deaths, whatever is selected
     "Lost this season: 40 too dry, 10 too damp. Runs dry",
   ]
 }
+
+test "six trays that got a few eggs each week for 26 weeks fit a screen, with every egg apart" {
+  rows = List.filled_by(364, i => {
+    egg_row(i + 1, "Incubating", []).replace(",1,D7,", ",{i / 14 + 1},A{i % 6 + 1},")
+  })
+
+  tab = open_with(file_of(rows))
+  tab.resize(1440, 900)
+  panel = tab.bounding_box(css("[aria-label='Incubator trays']"))
+  expect panel.height < 900.0
+
+  eggs = tab.bounding_boxes(css(".tray ellipse"))
+  expect eggs.size == 364
+  for i, egg in eggs {
+    expect egg.width > 8.0 and egg.height > 6.0 and egg.overlaps(panel)
+    expect not eggs[..i].any(other => other.overlaps(egg))
+  }
+}
