@@ -1,7 +1,7 @@
 import csv
 import test_tabs { BrowserTab, css, open_tab, wait }
 import ./driving { boxes, cells, choose_file, open_with }
-import ./rules/files { file_of, one_egg, the_twenty, three_slips }
+import ./rules/files { file_of, one_egg, the_twenty, three_slips, twenty_and, twenty_with_notes }
 
 with test_tabs
 
@@ -48,6 +48,24 @@ test "a file with slips lists them, and changes nothing" {
   tab.click("Close")
   expect drawn.size == 1 and boxes(tab) == drawn and selected(tab) == count
   expect tab.is_enabled("Undo") and tab.has_text(css(".masthead"), "farm.csv")
+}
+
+test "a file with two ditto marks is refused, and the season stays as it was" {
+  tab = open_tab("/")
+  choose_file(tab, twenty_with_notes([(2, `"`), (11, `"`)]))
+  expect tab.texts(css(".refused li"))
+    == ["Row 3, Notes: A stray quote mark may have swallowed the rows below."]
+  tab.click("Close")
+  expect selected(tab) == "1,080 of 1,080 eggs selected"
+}
+
+test "a healthy egg is refused with a doubled comma, and is on course without it" {
+  tab = open_tab("/")
+  choose_file(tab, twenty_and("21,,12,Nala,Rex,3,1,D7,1000,,975,951,,"))
+  expect tab.texts(css(".refused li")) == ["Row 22: It has more cells than there are headings."]
+  ending = each(",,", "", ",,\n{",".repeat(20)}")
+  choose_file(tab, twenty_and("21,,12,Nala,Rex,3,1,D7,1000,975,951{ending}"))
+  expect selected(tab) == "21 of 21 eggs selected" and tab.is_visible("0 eggs heading off course")
 }
 
 test "faults past the twentieth are counted, and the file can be chosen again once it's mended" {

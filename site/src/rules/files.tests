@@ -24,6 +24,27 @@ pub fn file_of(rows: [Text]) -> Text {
   "{fact_headings},Day 0,{days.map(day => "Day {day}").join(",")}\r\n{rows.join("\r\n")}\r\n"
 }
 
+pub const the_nine = "{fact_headings},Day 0"
+
+// Each note is an egg's number and its last cell, just as the file has it.
+pub fn twenty_with_notes(notes: [(Int, Text)]) -> Text {
+  rows = List.filled_by(20, i => {
+    note = notes.first_where(it => it.0 == i + 1).map(it => copy it.1) else ""
+    "{i + 1},Hatched,12,Nala,Rex,3,1,D7,1000,{940 - i},{880 - 2 * i},{note}"
+  })
+
+  "{the_nine},Day 20,Day 40,Notes\n{rows.join("\n")}\n"
+}
+
+// The twenty with blank columns for days 7 and 14, and then these rows.
+pub fn twenty_and(last_rows: Str) -> Text {
+  rows = List.filled_by(20, i => {
+    "{i + 1},Hatched,12,Nala,Rex,3,1,D7,1000,,,{940 - i},{880 - 2 * i}"
+  })
+
+  "{the_nine},Day 7,Day 14,Day 20,Day 40\n{rows.join("\n")}\n{last_rows}\n"
+}
+
 pub const one_egg = """
   tray, EGG ,Notes,Outcome,Pen,Hen,Cock,Days stored,Week set,Day 14,Day 0,Day 7
   d7,501,"chipped, taped",,12,Nala,Rex,3,1,1424,1500,1463

@@ -1,5 +1,7 @@
 import ./egg { Outcome, Pen, Tray }
-import ./files { egg_row, file_of, large_file, one_egg, the_twenty, three_slips }
+import ./files {
+  egg_row, file_of, large_file, one_egg, the_twenty, three_slips, twenty_and, twenty_with_notes,
+}
 import ./samples { weighed }
 
 fn faults(text: Str) -> List<Text> {
@@ -90,6 +92,24 @@ test "a short row ends in blanks, but a long one may have slipped" {
   expect read(file_of(["1,,12,Nala,Rex,3,1,D7,1000", egg_row(2, "", []) + ",,"])).eggs.size == 2
   expect faults(file_of([egg_row(1, "", []) + ",900"]))
     == ["Row 2: It has more cells than there are headings."]
+}
+
+test "a doubled comma is a fault, even if it pushes only a blank past the headings" {
+  expect faults(twenty_and("21,,12,Nala,Rex,3,1,D7,1000,,975,951,,"))
+    == ["Row 22: It has more cells than there are headings."]
+}
+
+test "two bare ditto marks are a fault, and those that a spreadsheet saves aren't" {
+  later = each(11, 3)
+  expect faults(twenty_with_notes([(2, `"`), (later, `"`)]))
+    == ["Row 3, Notes: A stray quote mark may have swallowed the rows below."]
+  expect read(twenty_with_notes([(2, `""""`), (later, `""""`)])).eggs.size == 20
+}
+
+test "a note on two lines may have fewer commas than the headings, and one on one line any number" {
+  expect read(twenty_with_notes([(2, "\"a,b,c,d,e,f\ng,h,i,j,k,l\"")])).eggs.size == 20
+  expect places(twenty_with_notes([(2, "\"a,b,c,d,e,f\ng,h,i,j,k,l,m\"")])) == ["Row 3, Notes"]
+  expect read(twenty_with_notes([(2, "\"a,b,c,d,e,f,g,h,i,j,k,l,m\"")])).eggs.size == 20
 }
 
 test "each unknown column is named once, unless it's only padding" {
