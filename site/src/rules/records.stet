@@ -49,6 +49,9 @@ fn eggs_under(headings: Row, rows: [Row]) -> List<Egg> {
     result.size == rows.size and every i, egg in result { is_egg_of(egg, given[i]) }
   }
 
+  // Every cell of a file that loads is under a heading, so none has been pushed along its row.
+  claim if succeeds { every row in rows { row.cells.size <= headings.cells.size } }
+
   // A file is refused only if it breaks a rule.
   claim succeeds
     == (heading_faults(headings).is_empty()
