@@ -1,5 +1,5 @@
 // Keeps the loaded records in the browser. They're kept as a file with just the known columns, so
-// that long notes take no room, and are checked like any other file when they're read back.
+// that long notes take no room, and every cell is checked again when they're read back.
 import json { Json }
 import ./rules/egg { Egg }
 import ./rules/records
@@ -28,6 +28,6 @@ pub fn has_records() -> Bool { Storage.get(:local, key) is not none }
 
 pub fn recall() -> Loaded? {
   kept = try json.try_decode<Kept>(try Storage.get(:local, key))
-  found = records.read(kept.csv) catch _ { return none }
-  Loaded { file_name: kept.file_name, eggs: found.eggs }
+  eggs = records.read_back(kept.csv) catch _ { return none }
+  Loaded { file_name: kept.file_name, eggs }
 }

@@ -1,6 +1,6 @@
 import test_tabs { BrowserTab, css, open_tab, wait }
 import ./driving { boxes, choose_file, open_with }
-import ./rules/files { file_of, large_file, one_egg, the_twenty, three_slips }
+import ./rules/files { file_of, large_file, one_egg, the_nine, the_twenty, three_slips }
 
 with test_tabs
 
@@ -46,6 +46,22 @@ test "kept records that have been damaged are reported, and aren't shown in part
   tab.store(:local, key, each(kept.replace("934", "93"), kept.replace("csv", "")), is_heard: false)
   tab.reload()
   expect eggs_set(tab) == "1,080" and tab.has_text(css(".alert"), "couldn’t be read")
+}
+
+test "kept records come back even if a name looks like a swallowed row" {
+  tab = open_tab("/")
+  hen = "Nala,a,b,c,d\ne,f,g,h,i"
+  csv = "{the_nine}\r\n1,Hatched,12,\"{hen}\",Rex,3,1,D7,1000\r\n"
+
+  // An earlier version kept the first. The second is a good file, since it's split by semicolons.
+  if each(true, false) {
+    tab.store(:local, key, json.encode(Kept { file_name: "farm.csv", csv }), is_heard: false)
+  } else {
+    choose_file(tab, "{the_nine.replace(",", ";")}\n1;Hatched;12;\"{hen}\";Rex;3;1;D7;1000")
+  }
+
+  tab.reload()
+  expect eggs_set(tab) == "1" and tab.count(css(".alert")) == 0
 }
 
 test "another tab follows a change of season, even with an egg open" {

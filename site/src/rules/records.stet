@@ -15,12 +15,24 @@ pub data Records { eggs: List<Egg>, ignored: List<Text> }
 pub data Refusal { faults: List<Fault>, unlisted: Size = 0 }
 
 pub fn read(text: Str) -> Records {
+  rows = rows_in(text)
+  Records { eggs: eggs_under(rows[0], rows[1..]), ignored: unknown_columns(rows[0], rows[1..]) }
+}
+
+// Reads what `write` wrote. That has no stray quote marks, however much a name may look like a row.
+pub fn read_back(text: Str) -> List<Egg> {
+  var rows = rows_in(text)
+  for edit row in rows { row.runaways.clear() }
+  eggs_under(rows[0], rows[1..])
+}
+
+fn rows_in(text: Str) -> List<Row> {
   rows = sheet.rows_of(text) catch fault { fail Refusal { faults: [fault] } }
   if rows.is_empty() {
     fail Refusal { faults: [Fault { row: 1, problem: "The file is empty." }] }
   }
 
-  Records { eggs: eggs_under(rows[0], rows[1..]), ignored: unknown_columns(rows[0], rows[1..]) }
+  rows
 }
 
 spec fn has_each_egg_once(entries: [Entry]) -> Bool {
@@ -50,13 +62,18 @@ fn eggs_under(headings: Row, rows: [Row]) -> List<Egg> {
   }
 
   // Every cell of a file that loads is under a heading, so none has been pushed along its row.
-  claim if succeeds { every row in rows { row.cells.size <= headings.cells.size } }
+  claim if succeeds {
+    every row in rows { row.cells.size <= headings.cells.size }
+  }
 
   // A file is refused only if it breaks a rule.
   claim succeeds
     == (heading_faults(headings).is_empty()
       and 1 <= rows.size <= 5000
-      and not rows.any(row => overflows(row, headings))
+      and headings.runaways.is_empty()
+      and (every row in rows {
+        row.cells.size <= headings.cells.size and row.runaways.is_empty()
+      })
       and (every entry in given { is_good(entry) })
       and has_each_egg_once(given)
       and has_one_name_to_a_pen(given, :hen)
@@ -72,7 +89,11 @@ fn eggs_under(headings: Row, rows: [Row]) -> List<Egg> {
   }
 
   entries = entries_under(headings, rows)
-  faults = heading_faults(headings) + shape_faults(headings, rows) + cell_faults(entries)
+  faults = heading_faults(headings)
+    + runaway_faults(headings, headings)
+    + rows.flat_map(row => runaway_faults(headings, row))
+    + shape_faults(headings, rows)
+    + cell_faults(entries)
   if not faults.is_empty() { fail refusal(headings, faults) }
   entries.map(entry => entry.egg())
 }
@@ -100,15 +121,20 @@ fn entries_under(headings: Row, rows: [Row]) -> List<Entry> {
   })
 }
 
+// A heading that has swallowed some rows goes by its first line.
+fn column_name(headings: Row, column: Size) -> Text {
+  heading = cell_in(headings, column)
+  if heading.is_empty() { return "column {column + 1} (no heading)" }
+  if headings.runaways.has(column) { Text(heading.cut('\n').0.cut('\r').0) } else { heading }
+}
+
 // A column with neither a heading nor anything in it is only a spreadsheet's padding.
 fn unknown_columns(headings: Row, rows: [Row]) -> List<Text> {
   known = known_headings()
   var names = List<Text>()
   for column, heading in headings.cells {
     if heading.is_empty() {
-      if rows.any(row => cell_in(row, column) != "") {
-        names.push("column {column + 1} (no heading)")
-      }
+      if rows.any(row => cell_in(row, column) != "") { names.push(column_name(headings, column)) }
     } else if not known.any(name => name.equals_no_case_ascii(heading)) and not names.has(heading) {
       names.push(heading)
     }
@@ -131,10 +157,17 @@ fn heading_faults(headings: Row) -> List<Fault> {
   faults
 }
 
-// A stray comma would have pushed such a row's weights under the wrong days.
-fn overflows(row: Row, headings: Row) -> Bool {
-  row.cells.size > headings.cells.size and row.cells[headings.cells.size..].any(cell => cell != "")
+fn runaway_faults(headings: Row, row: Row) -> List<Fault> {
+  row.runaways.map(column => Fault {
+    row: row.number,
+    heading: column_name(headings, column),
+    problem: "A stray quote mark may have swallowed the rows below.",
+  })
 }
+
+// A stray comma would have pushed such a row's weights under the wrong days, even if all that it
+// pushed past the headings is blank.
+fn overflows(row: Row, headings: Row) -> Bool { row.cells.size > headings.cells.size }
 
 fn shape_faults(headings: Row, rows: [Row]) -> List<Fault> {
   claim result.is_empty()
@@ -231,7 +264,8 @@ fn other_names(entries: [Entry], parent: Fact) -> List<Fault> {
 
 // Puts the faults in the spreadsheet's order. A missing column is listed once, and not in each row.
 fn refusal(headings: Row, faults: [Fault]) -> Refusal {
-  columns = Map.of(known_headings(), heading => (heading, column_of(headings, heading)))
+  var columns = Map.of(known_headings(), heading => (heading, column_of(headings, heading)))
+  for column in reverse 0..headings.cells.size { columns[column_name(headings, column)] = column }
   var placed = List<(Int, Int, Fault)>()
   for fault in faults {
     column = columns.get(fault.heading) else some(0)
@@ -244,7 +278,7 @@ fn refusal(headings: Row, faults: [Fault]) -> Refusal {
   Refusal { faults: placed[..listed].map(it => it.2), unlisted: placed.size - listed }
 }
 
-// Writes a file that `read` gives the same eggs from, with a column for each day that's used.
+// Writes a file that `read_back` gives the same eggs from, with a column for each day that's used.
 pub fn write(eggs: [Egg]) -> Text {
   days = List
     .filled_by(final_day, i => i + 1)

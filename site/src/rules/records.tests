@@ -89,8 +89,8 @@ test "the first twenty faults are listed in the spreadsheet's order, and the res
 }
 
 test "a short row ends in blanks, but a long one may have slipped" {
-  expect read(file_of(["1,,12,Nala,Rex,3,1,D7,1000", egg_row(2, "", []) + ",,"])).eggs.size == 2
-  expect faults(file_of([egg_row(1, "", []) + ",900"]))
+  expect read(file_of(["1,,12,Nala,Rex,3,1,D7,1000", egg_row(2, "", [])])).eggs.size == 2
+  expect faults(file_of([egg_row(1, "", []) + each(",900", ",", ",,")]))
     == ["Row 2: It has more cells than there are headings."]
 }
 
@@ -110,6 +110,14 @@ test "a note on two lines may have fewer commas than the headings, and one on on
   expect read(twenty_with_notes([(2, "\"a,b,c,d,e,f\ng,h,i,j,k,l\"")])).eggs.size == 20
   expect places(twenty_with_notes([(2, "\"a,b,c,d,e,f\ng,h,i,j,k,l,m\"")])) == ["Row 3, Notes"]
   expect read(twenty_with_notes([(2, "\"a,b,c,d,e,f,g,h,i,j,k,l,m\"")])).eggs.size == 20
+}
+
+test "a cell that swallows rows is listed in its place, whatever its heading" {
+  text = twenty_with_notes([(2, `"`), (11, `"`)])
+  expect places(text.replace("2,Hatched,12,Nala,Rex,3,1,D7", "2,Hatched,12,Nala,Rex,3,1,G7"))
+    == ["Row 3, Tray", "Row 3, Notes", "Row 4, Tray"]
+  expect places(text.replace("Notes", "")) == ["Row 3, column 12 (no heading)"]
+  expect places(twenty_with_notes([(2, `"`)]).replace("Notes", `"Notes`)) == ["Row 1, Notes"]
 }
 
 test "each unknown column is named once, unless it's only padding" {
@@ -137,7 +145,7 @@ test "any good egg that's written is read back, on a plain model's curve" (
   weighings = [(0, grams)] + by_day.map((day, weight) => (day, weight)).sorted()
   pen = Pen { number: 30, hen: "<{names.0}>", cock: "={names.1}\"" }
   egg = Egg { ..weighed(weighings, outcome: outcome), pen, tray }
-  expect read(write([egg])) == Records { eggs: [egg], ignored: [] }
+  expect read_back(write([egg])) == [egg]
 
   for i in 1..weighings.size {
     ((from, before), (to, after)) = (weighings[i - 1], weighings[i])

@@ -3,7 +3,8 @@ import csv
 import unicode
 
 // `number` is the one beside the row in a spreadsheet. The cells have no spaces around them.
-pub data Row { number: Int, cells: List<Text> }
+// `runaways` are the columns whose cells may have swallowed the rows below.
+pub data Row { number: Int, cells: List<Text>, runaways: List<Size> }
 
 // `heading` is empty if the fault isn't in any one column.
 pub data Fault { row: Int, heading: Text = "", problem: Text }
@@ -28,7 +29,14 @@ pub fn text_of(bytes: [u8]) -> Text? {
   text
 }
 
-// Leaves out blank rows.
+// All that's between two stray quote marks becomes one cell. `cell` mustn't have been trimmed,
+// since that line break, or some of those tabs, may be at either end of it.
+fn could_hold_a_row(cell: Str, separator: csv.Separator, heading_count: Size) -> Bool {
+  (cell.has('\n') or cell.has('\r'))
+    and cell.bytes.count(byte => byte == separator) >= heading_count - 1
+}
+
+// Leaves out blank rows. The first of the rest has the headings.
 pub fn rows_of(text: Str) -> List<Row> {
   // Where decimals have commas, a spreadsheet puts semicolons between cells. Only the headings are
   // looked at, since someone's notes may have either.
@@ -44,8 +52,13 @@ pub fn rows_of(text: Str) -> List<Row> {
 
     if not has_row { return rows }
     cells = reader.row.map(cell => Text(unicode.trim(cell)))
-    if cells.any(cell => not cell.is_empty()) {
-      rows.push(Row { number: reader.row_number, cells })
+    if cells.all(cell => cell.is_empty()) { continue }
+    heading_count = if rows.is_empty() { cells.size } else { rows[0].cells.size }
+    var runaways = List<Size>()
+    for column, cell in reader.row {
+      if could_hold_a_row(cell, separator, heading_count) { runaways.push(column) }
     }
+
+    rows.push(Row { number: reader.row_number, cells, runaways })
   }
 }
