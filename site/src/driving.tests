@@ -1,5 +1,5 @@
 // Steps and plain answers that the page tests share. The answers use none of the page's rules.
-import test_tabs { BrowserTab, css, open_tab, wait }
+import test_tabs { BrowserTab, css, open_blank_tab, open_tab, wait }
 import ./rules/egg { Egg }
 import ./rules/season
 
@@ -20,6 +20,14 @@ pub fn open_with(text: Str) -> BrowserTab {
   tab
 }
 
+pub fn open_on_phone(address: Str) -> BrowserTab {
+  tab = open_blank_tab()
+  tab.add_touch_screen()
+  tab.resize(390, 844)
+  tab.visit(address)
+  tab
+}
+
 pub fn stays(egg: Egg, first_day: Int, last_day: Int, low: Int, high: Int) -> Bool {
   egg.curve.size > last_day and egg.curve[first_day..last_day + 1].all(loss => low <= loss <= high)
 }
@@ -33,6 +41,15 @@ pub fn pixels(tab: BrowserTab, day: F64, percent: F64) -> (F64, F64) {
 pub fn point(tab: BrowserTab, day: F64, percent: F64) {
   (x, y) = pixels(tab, day, percent)
   tab.point_at(css("#brush"), x, y)
+}
+
+// The finger slips this many pixels to the right before it's lifted.
+pub fn tap(tab: BrowserTab, day: F64, percent: F64, slip: F64 = 0.0) {
+  (x, y) = pixels(tab, day, percent)
+  tab.finger_down(css("#brush"), x, y)
+  if slip != 0.0 { tab.finger_move(css("#brush"), x + slip, y) }
+  tab.finger_up()
+  wait(1s)
 }
 
 pub fn start_drag(tab: BrowserTab, from: (F64, F64), to: (F64, F64)) {

@@ -1,7 +1,9 @@
 import test_tabs { css, open_blank_tab, open_tab, wait }
 import ../driving {
-  all_eggs, boxes, carried_on, corridor_on, drag, parents, percent, pixels, point, tray_name,
+  all_eggs, boxes, carried_on, choose_file, corridor_on, drag, open_on_phone, parents, percent,
+  pixels, point, tap, tray_name,
 }
+import ../rules/files { twenty_with_notes }
 
 with test_tabs
 
@@ -80,6 +82,21 @@ test "a tap on a curve opens its egg, which stays open" {
   tab.finger_up()
   wait(1s)
   expect tab.count(css("dialog")) == 1
+}
+
+test "on a phone, a tap on a curve doesn't press the button that appears under the finger" {
+  tab = open_on_phone("/")
+  choose_file(tab, twenty_with_notes([]), name: "records.csv")
+  tab.click("Stayed on course")
+  tab.scroll_by(css("#brush"), 0.0, -2000.0)
+  drawn = boxes(tab)
+  (day, loss, id) = each((5.0, 1.75, 11), (13.0, 4.5, 10))
+  tap(tab, day, loss)
+  expect tab.texts(css("dialog h2")) == ["Egg {id}"] and drawn.size == 4 and boxes(tab) == drawn
+
+  tab.tap("See how eggs like this one did")
+  wait(1s)
+  expect tab.count(css("dialog")) == 0 and boxes(tab).size == 2
 }
 
 test "the curve under the pointer loses its name when a key takes it out of the selection" {
