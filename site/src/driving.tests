@@ -43,11 +43,18 @@ pub fn point(tab: BrowserTab, day: F64, percent: F64) {
   tab.point_at(css("#brush"), x, y)
 }
 
+// The same place from the page's corner. A step that's aimed at the chart would scroll it into view.
+pub fn page_pixels(tab: BrowserTab, day: F64, percent: F64) -> (F64, F64) {
+  (chart, whole) = (tab.bounding_box(css("#brush")), tab.bounding_box(css("main")))
+  (x, y) = pixels(tab, day, percent)
+  (chart.x - whole.x + x, chart.y - whole.y + y)
+}
+
 // The finger slips this many pixels to the right before it's lifted.
 pub fn tap(tab: BrowserTab, day: F64, percent: F64, slip: F64 = 0.0) {
-  (x, y) = pixels(tab, day, percent)
-  tab.finger_down(css("#brush"), x, y)
-  if slip != 0.0 { tab.finger_move(css("#brush"), x + slip, y) }
+  (x, y) = page_pixels(tab, day, percent)
+  tab.finger_down(css("main"), x, y)
+  if slip != 0.0 { tab.finger_move(css("main"), x + slip, y) }
   tab.finger_up()
   wait(1s)
 }

@@ -1,5 +1,9 @@
-import test_tabs { css, open_blank_tab, open_tab }
-import ../driving { all_eggs, boxes, drag, pixels, point, shows_just, start_drag, stays }
+import test_tabs { BrowserTab, css, open_blank_tab, open_tab, wait }
+import ../driving {
+  all_eggs, boxes, choose_file, drag, open_on_phone, page_pixels, pixels, point, shows_just,
+  start_drag, stays, tap,
+}
+import ../rules/files { twenty_with_notes }
 
 with test_tabs
 
@@ -97,6 +101,61 @@ test "a finger draws a box, a second finger is ignored, and a canceled touch lea
   expect boxes(tab).size == 2
   tab.cancel_touch()
   expect boxes(tab) == ["Box 1: Days 20–30, 6.0–12.0%"]
+}
+
+fn phone_with_a_box_and_a_pick() -> BrowserTab {
+  tab = open_on_phone("/")
+  choose_file(tab, twenty_with_notes([]))
+  tab.visit("/?show=box-20-30-40-140_pen-12")
+  tab
+}
+
+// Returns the heading of the egg that's open, if one is, and closes it.
+fn close_egg(tab: BrowserTab) -> List<Text> {
+  heading = tab.texts(css("dialog h2"))
+  tab.press("escape")
+  wait(1s)
+  heading
+}
+
+fn expect_tap_like_click(tab: BrowserTab, day: F64, percent: F64, slip: F64, opens_egg: Bool) {
+  (x, y) = page_pixels(tab, day, percent)
+  tab.point_at(css("main"), x, y)
+  tab.pointer_down()
+  tab.pointer_up()
+  clicked = close_egg(tab)
+  expect clicked.size == Int(opens_egg)
+
+  tap(tab, day, percent, slip: slip)
+  expect close_egg(tab) == clicked
+  expect boxes(tab) == ["Box 1: Days 20–30, 4.0–14.0%"]
+  expect tab.texts(css(".picked")) == ["Pen 12, Nala & Rex"] and tab.is_disabled("Undo")
+}
+
+test "a tap on a curve does just what a click does, whichever part of the record appears there" {
+  set_time_limit(120s)
+  tab = phone_with_a_box_and_a_pick()
+  tab.resize(390, 1100)
+  (day, percent) = each((5.0, 1.75), (38.0, 13.3))
+
+  // The place goes up the whole screen, in steps that are shorter than a button is tall.
+  for _ in 0..(page_pixels(tab, day, percent).1 / 40.0).to_int_clamped(1, 40) {
+    expect_tap_like_click(tab, day, percent, 0.0, true)
+    tab.scroll_by(css("main"), 0.0, 40.0)
+  }
+
+  expect tab.bounding_box(css("#brush")).y + pixels(tab, day, percent).1 < 40.0
+}
+
+// Chromium still takes a touch for a tap when it has slipped by 15 pixels.
+test "a tap changes no box though the finger slips, outside a box, inside it or on its edge" {
+  set_time_limit(120s)
+  tab = phone_with_a_box_and_a_pick()
+  for slip in [3.0, -8.0, 15.0] {
+    expect_tap_like_click(tab, 10.0, 3.5, slip, true)
+    expect_tap_like_click(tab, 25.0, 8.75, slip, false)
+    expect_tap_like_click(tab, 30.0, 10.5, slip, false)
+  }
 }
 
 test "a long drag ends with the box where the pointer was let go" {
