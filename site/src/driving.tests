@@ -43,7 +43,8 @@ pub fn point(tab: BrowserTab, day: F64, percent: F64) {
   tab.point_at(css("#brush"), x, y)
 }
 
-// The same place from the page's corner. A step that's aimed at the chart would scroll it into view.
+// The same place from the page's corner. A step that's aimed at the chart would scroll it into
+// view.
 pub fn page_pixels(tab: BrowserTab, day: F64, percent: F64) -> (F64, F64) {
   (chart, whole) = (tab.bounding_box(css("#brush")), tab.bounding_box(css("main")))
   (x, y) = pixels(tab, day, percent)

@@ -1,4 +1,5 @@
 // The surface on top of the curves, where boxes are drawn, moved and resized.
+import browser
 import ../board
 import ../rules/egg { final_day }
 import ../rules/gesture { Grip, Handle, Point }
@@ -12,6 +13,9 @@ import ../spotted
 // A press that moves fewer pixels than this is a click, and changes no box.
 const drag_threshold = 4.0
 
+// A finger or a pen slips as it taps, and Chromium still calls that a tap at 15 pixels.
+const touch_drag_threshold = 16.0
+
 // How many pixels from a curve the pointer can be, and still be on it.
 const curve_reach = 8.0
 
@@ -23,6 +27,7 @@ data Press {
   x: F64,
   y: F64,
   from: Point,
+  is_on_curves: Bool,
   is_drag: Bool,
 }
 
@@ -31,10 +36,19 @@ var press: Press? = none
 // A box or a handle hears a press just before the surface does, and leaves word here.
 var touched: (Size, Grip)? = none
 
+// The egg that the last press was on, which opens when that press's click comes. A tap's click goes
+// to whatever is under the finger by then, so it would press a button in a record that was open.
+var pressed_egg: Int? = none
+
 fn point_of(event: PointerEvent) -> Point { Point.at(event.x, event.y, event.width, event.height) }
 
-fn egg_under(event: PointerEvent) -> Int? {
-  pointing.nearest(board.lit, point_of(event), curve_reach / event.height * F64(top_loss))
+fn egg_at(point: Point, chart_height: F64) -> Int? {
+  pointing.nearest(board.lit, point, curve_reach / chart_height * F64(top_loss))
+}
+
+// The browser gives a touch to a box that's only near it. That helps a drag, but not a tap.
+fn misses_every_box(event: PointerEvent) -> Bool {
+  document.element_from_point(event.client_x, event.client_y)?.id == "brush"
 }
 
 fn touch(index: Size, grip: Grip) {
@@ -54,36 +68,39 @@ fn begin(event: PointerEvent) {
     x: event.x,
     y: event.y,
     from: point_of(event),
+    is_on_curves: grip == :new_box or (event.touch and misses_every_box(event)),
     is_drag: false,
   }
 }
 
 fn follow(event: PointerEvent) {
-  held =
-    @press else return spotted.hover(if event.target_is_self { egg_under(event) } else { none })
+  here = point_of(event)
+  held = @press
+    else return spotted.hover(if event.target_is_self { egg_at(here, event.height) } else { none })
   if held.pointer != event.id { return }
 
   // A key or another pointer has changed the selection, so the grip may be on a box that's gone.
   if board.chosen != held.began_with { return cancel() }
   distance = max((event.x - held.x).abs(), (event.y - held.y).abs())
-  if not held.is_drag and distance < drag_threshold { return }
+  threshold = if event.touch or event.pen { touch_drag_threshold } else { drag_threshold }
+  if not held.is_drag and distance < threshold { return }
   @press = Press { ..held, is_drag: true }
   spotted.hover(none)
-  board.show_draft(held.index, gesture.dragged(held.grip, held.from, point_of(event)))
+  board.show_draft(held.index, gesture.dragged(held.grip, held.from, here))
 }
 
 fn finish(event: PointerEvent) {
   held = @press else return
   if held.pointer != event.id { return }
-  was_click = not held.is_drag and held.grip == :new_box
+  was_click = not held.is_drag and held.is_on_curves
   @press = none
   board.keep_draft()
-  if was_click and egg_under(event) is some(id) { spotted.open(id) }
+  @pressed_egg = if was_click { egg_at(held.from, event.height) } else { none }
 }
 
 // Puts things back as they were before the press.
 pub fn cancel() {
-  @press = none
+  (@press, @pressed_egg) = (none, none)
   board.drop_draft()
 }
 
@@ -107,20 +124,23 @@ fn press_key(index: Size, box: Timebox, event: KeyEvent) {
 }
 
 pub view Brush() {
-  <div
-    id="brush"
-    class="brush"
-    role="group"
-    aria-label="Boxes over the curves"
-    tabindex="-1"
-    on.pointerdown={begin(event)}
-    on.pointermove={follow(event)}
-    on.pointerup={finish(event)}
-    on.contextmenu={cancel()}
-    on.pointerleave={spotted.hover(none)}
-    on.pointercancel={if @press?.pointer == event.id { cancel() }}
-  >
-    for index, box in board.boxes key index { <Frame index={index} box={box}/> }
+  // The curves aren't a control, since the keyboard opens an egg from the lists.
+  <div role="presentation" on.click={if @pressed_egg.take() is some(id) { spotted.open(id) }}>
+    <div
+      id="brush"
+      class="brush"
+      role="group"
+      aria-label="Boxes over the curves"
+      tabindex="-1"
+      on.pointerdown={begin(event)}
+      on.pointermove={follow(event)}
+      on.pointerup={finish(event)}
+      on.contextmenu={cancel()}
+      on.pointerleave={spotted.hover(none)}
+      on.pointercancel={if @press?.pointer == event.id { cancel() }}
+    >
+      for index, box in board.boxes key index { <Frame index={index} box={box}/> }
+    </div>
   </div>
 }
 

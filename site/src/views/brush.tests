@@ -147,6 +147,14 @@ test "a tap on a curve does just what a click does, whichever part of the record
   expect tab.bounding_box(css("#brush")).y + pixels(tab, day, percent).1 < 40.0
 }
 
+test "a tap just beside a box opens its egg, as a click there does" {
+  set_time_limit(120s)
+  tab = phone_with_a_box_and_a_pick()
+
+  // These are just clear of the box's handles, which reach 10 pixels on a touch screen.
+  for day in [18.2, 18.5, 31.5, 31.8] { expect_tap_like_click(tab, day, 0.35 * day, 0.0, true) }
+}
+
 // Chromium still takes a touch for a tap when it has slipped by 15 pixels.
 test "a tap changes no box though the finger slips, outside a box, inside it or on its edge" {
   set_time_limit(120s)
