@@ -1,6 +1,7 @@
 import ./egg { Outcome, Pen, Tray }
 import ./files {
-  egg_row, file_of, large_file, one_egg, the_twenty, three_slips, twenty_and, twenty_with_notes,
+  egg_row, file_of, large_file, one_egg, the_nine, the_twenty, three_slips, twenty_and,
+  twenty_with_notes,
 }
 import ./samples { weighed }
 
@@ -118,6 +119,32 @@ test "a cell that swallows rows is listed in its place, whatever its heading" {
     == ["Row 3, Tray", "Row 3, Notes", "Row 4, Tray"]
   expect places(text.replace("Notes", "")) == ["Row 3, column 12 (no heading)"]
   expect places(twenty_with_notes([(2, `"`)]).replace("Notes", `"Notes`)) == ["Row 1, Notes"]
+}
+
+// A semicolon in `top` or `row` stands for the separator.
+fn split_by(separator: Str, top: Str, row: Str, line_end: Str = "\n") -> Text {
+  "{top}{line_end}{row}{line_end}".replace(";", separator)
+}
+
+const nine = the_nine.replace(",", ";")
+const chick = "1;Hatched;12;Nala;Rex;3;1;D7;1000"
+
+test "a heading may be on two lines in a file with semicolons or tabs" {
+  separator = each(";", "\t")
+  (top, row, ignored, grams) = each(
+    ("{nine};\"Shell\nnotes\"", "{chick};chipped", "Shell\nnotes", 1000),
+    ("\"Date\nlaid\";{nine}", "3 May;{chick}", "Date\nlaid", 1000),
+    ("{nine};\"Day 40\n\"", "{chick};860", "", 860),
+  )
+  loaded = read(split_by(separator, top, row))
+  expect loaded.eggs.map(egg => egg.latest_grams()) == [grams]
+    and loaded.ignored.join("") == ignored
+}
+
+test "a file with semicolons or tabs may have an old Mac's line ends, and commas in its notes" {
+  row = "{chick};\"chipped, taped\nleaking\""
+  loaded = read(split_by(each(";", "\t"), "{nine};Notes, vet", row, line_end: "\r"))
+  expect loaded.eggs.size == 1 and loaded.ignored == ["Notes, vet"]
 }
 
 test "each unknown column is named once, unless it's only padding" {
