@@ -27,7 +27,10 @@ pub fn read_back(text: Str) -> List<Egg> {
 }
 
 fn rows_in(text: Str) -> List<Row> {
-  rows = sheet.rows_of(text) catch fault { fail Refusal { faults: [fault] } }
+  rows = sheet.rows_of(text, Fact.all.map(fact => fact.heading)) catch fault {
+    fail Refusal { faults: [fault] }
+  }
+
   if rows.is_empty() {
     fail Refusal { faults: [Fault { row: 1, problem: "The file is empty." }] }
   }

@@ -147,6 +147,18 @@ test "a file with semicolons or tabs may have an old Mac's line ends, and commas
   expect loaded.eggs.size == 1 and loaded.ignored == ["Notes, vet"]
 }
 
+test "a fault in the headings is named alike whatever the separator" {
+  separator = each(",", ";", "\t", "|")
+  top = "{nine};\"Shell\nnotes\""
+  expect faults(split_by(separator, top, chick)) == []
+  expect faults(split_by(separator, top.replace("Pen", "Camp"), chick))
+    == ["Row 1, Pen: This column is missing."]
+  expect faults(split_by(separator, "{nine};\"Notes", chick))
+    == ["Row 1: It isn’t CSV: a quote isn't closed."]
+  expect faults(split_by(separator, "{nine};\"Vet\" notes", chick))
+    == ["Row 1: It isn’t CSV: there's text after a cell's closing quote."]
+}
+
 test "each unknown column is named once, unless it's only padding" {
   text = "{headings.join(",")},Notes,Day 41,,Notes,\n1,,12,Nala,Rex,3,1,D7,1000,,a,b,c,d,"
   expect read(text).ignored == ["Notes", "Day 41", "column 13 (no heading)"]

@@ -29,28 +29,46 @@ pub fn text_of(bytes: [u8]) -> Text? {
   text
 }
 
+fn count_of(separator: csv.Separator, text: Str) -> Size {
+  text.bytes.count(byte => byte == separator)
+}
+
 // All that's between two stray quote marks becomes one cell. `cell` mustn't have been trimmed,
 // since that line break, or some of those tabs, may be at either end of it.
 fn could_hold_a_row(cell: Str, separator: csv.Separator, heading_count: Size) -> Bool {
-  (cell.has('\n') or cell.has('\r'))
-    and cell.bytes.count(byte => byte == separator) >= heading_count - 1
+  (cell.has('\n') or cell.has('\r')) and count_of(separator, cell) >= heading_count - 1
 }
 
-// Leaves out blank rows. The first of the rest has the headings.
-pub fn rows_of(text: Str) -> List<Row> {
-  // Where decimals have commas, a spreadsheet puts semicolons between cells. Only the headings are
-  // looked at, since someone's notes may have either.
-  headings = text.lines().first_where(line => line.chars.any(unicode.is_letter))
-  separator = csv.guess_separator(headings else "")
+// Leaves out blank rows. The first of the rest has the headings, which should include `wanted`.
+pub fn rows_of(text: Str, wanted: [Str]) -> List<Row> { split(text, separator_of(text, wanted)) }
+
+// Where decimals have commas, a spreadsheet puts semicolons between cells.
+const separators: List<csv.Separator> = [',', ';', '\t', '|']
+
+// A heading or a note may have any punctuation, so the separator is the one that gives the most of
+// the wanted headings. If their row can't be read at all, the commonest explains the fault best.
+fn separator_of(text: Str, wanted: [Str]) -> csv.Separator {
+  separators.first_where(it => count_found(text, it, wanted) == wanted.size)
+    else separators.max_by(it => (count_found(text, it, wanted), count_of(it, text)))
+    else panic("there are separators")
+}
+
+fn count_found(text: Str, separator: csv.Separator, wanted: [Str]) -> Size {
+  top = split(text, separator, most_rows: 1) catch _ { return 0 }
+  headings = top.first() else return 0
+  wanted.count(name => headings.cells.any(cell => cell.equals_no_case_ascii(name)))
+}
+
+fn split(text: Str, separator: csv.Separator, most_rows: Int = Int.max_value()) -> List<Row> {
   strict =
     csv.repair(text, separator, csv.Leniency { quotes: :allow_bare, trim_around_quotes: true })
   var reader = csv.reader(strict, separator), rows = List<Row>()
-  loop {
+  while rows.size < most_rows {
     has_row = reader.next() catch error {
       fail Fault { row: reader.row_number, problem: "It isn’t CSV: {error.kind.message()}." }
     }
 
-    if not has_row { return rows }
+    if not has_row { break }
     cells = reader.row.map(cell => Text(unicode.trim(cell)))
     if cells.all(cell => cell.is_empty()) { continue }
     heading_count = if rows.is_empty() { cells.size } else { rows[0].cells.size }
@@ -61,4 +79,6 @@ pub fn rows_of(text: Str) -> List<Row> {
 
     rows.push(Row { number: reader.row_number, cells, runaways })
   }
+
+  rows
 }
