@@ -1,4 +1,4 @@
-import test_tabs { BrowserTab, css, open_tab }
+import test_tabs { BrowserTab, css, open_tab, wait }
 import ../driving { all_eggs, boxes, drag, shows_just, stays }
 
 with test_tabs
@@ -48,6 +48,20 @@ test "removing a box or a pick leaves the others" {
     tab,
     all_eggs().filter(egg => egg.pen.number == 3 and stays(egg, 34, 38, 1400, 2200)),
   )
+}
+
+test "a double click on Remove removes one box, and two clicks a second apart remove two" {
+  tab = open_tab("/?show=box-10-12-0-240_box-20-22-0-240_box-30-32-0-240")
+  all_three = boxes(tab)
+  tab.double_click("Remove box 1")
+  expect boxes(tab) == ["Box 1: Days 20–22, 0.0–24.0%", "Box 2: Days 30–32, 0.0–24.0%"]
+  tab.click("Undo")
+  expect all_three.size == 3 and boxes(tab) == all_three
+
+  tab.click("Remove box 1")
+  wait(1s)
+  tab.click("Remove box 1")
+  expect boxes(tab) == ["Box 1: Days 30–32, 0.0–24.0%"]
 }
 
 test "a number that's typed but not entered goes to its own box when another is drawn" {
