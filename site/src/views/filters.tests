@@ -64,6 +64,38 @@ test "a double click on Remove removes one box, and two clicks a second apart re
   expect boxes(tab) == ["Box 1: Days 30–32, 0.0–24.0%"]
 }
 
+// All that shows, what has the focus, and what's left after one Undo.
+fn after_removing(tab: BrowserTab, address: Str, label: Str, is_double: Bool) -> List<Text> {
+  tab.visit(address)
+  if is_double { tab.double_click("Remove {label}") } else { tab.click("Remove {label}") }
+  wait(1s)
+  seen: List<Text> = [tab.screen(), tab.name_of(css(":focus"))]
+  expect tab.count(css(".remove")) == 5
+  tab.click("Undo")
+  expect tab.count(css(".remove")) == 6 and tab.is_disabled("Undo")
+  seen
+}
+
+test "a double click on any Remove does just what one click does, whatever takes its place" {
+  set_time_limit(120s)
+
+  // The last two boxes are alike, so their values can't tell their buttons apart.
+  address = "/?show=box-10-12-0-240_box-20-22-0-240_box-20-22-0-240_pen-3_stored-long_tray-B-4"
+  tab = open_tab(address)
+  tab.resize(each(390, 1280), 900)
+  expect not tab.overflows_horizontally(css("html"))
+  for label in ["box 1", "box 2", "box 3", "Pen 3, Cleo & Kito", "Stored 10–12 days", "Tray B4"] {
+    expect after_removing(tab, address, label, true) == after_removing(tab, address, label, false)
+  }
+}
+
+test "Enter on Remove leaves the focus on the next box's, so each press removes one" {
+  tab = open_tab("/?show=box-10-12-0-240_box-20-22-0-240_box-30-32-0-240")
+  tab.press_in("Remove box 1", "enter")
+  tab.press("enter")
+  expect boxes(tab) == ["Box 1: Days 30–32, 0.0–24.0%"]
+}
+
 test "a number that's typed but not entered goes to its own box when another is drawn" {
   tab = open_tab("/")
   drag(tab, (10.0, 6.0), (14.0, 3.0))
