@@ -11,6 +11,7 @@ import ./spotted
 import ./views/brush
 import ./views/curves { CurvesPanel }
 import ./views/egg_sheet { EggSheet }
+import ./views/filters
 import ./views/findings { CorridorPanel }
 import ./views/lists { EggList, Lists }
 import ./views/load_dialog { LoadDialog }
@@ -44,7 +45,10 @@ view Page() {
     Window.scroll_to("lists")
   }
 
-  <main on.keydown={if @listener.press(event, commands) is some(shortcut) { run(shortcut) }}>
+  <main
+    on.keydown={if @listener.press(event, commands) is some(shortcut) { run(shortcut) }}
+    on.mousedown={filters.ignore_press_after_remove(event)}
+  >
     <header class="masthead">
       <img src="/egg.svg" alt="" width="40" height="40"/>
       <h1>"Eggs That Stay on Course"</h1>
