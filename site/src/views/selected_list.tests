@@ -1,5 +1,5 @@
 import csv
-import test_tabs { css, open_tab, wait }
+import test_tabs { BrowserTab, css, open_tab, wait }
 import ../driving { all_eggs, cells, parents, percent, stays, tray_name }
 import ../rules/egg { Egg }
 
@@ -104,4 +104,28 @@ test "a search outlasts a look at the other list" {
   tab.click(css(".masthead .warnings"))
   tab.click("Selected eggs (1,080)")
   expect tab.value("Search these eggs") == "Cleo C1"
+}
+
+// The numbers of the eggs that a search finds, on all of the list's pages.
+fn found_by(tab: BrowserTab, search: Str) -> List<Text> {
+  tab.type("Search these eggs", search)
+  wait(1s)
+  if tab.is_disabled("Download CSV") {
+    expect cells(tab, 2) == [] and tab.has_text(css("#lists"), "No results")
+    return []
+  }
+
+  tab.click("Download CSV")
+  file = tab.downloads().last() else panic("there's no download")
+  ids = csv.rows(file.text(), ',')[1..].map(row => copy row[0])
+  expect cells(tab, 1) == ids[..min(ids.size, 10)]
+  ids
+}
+
+test "a search for fertile doesn't find the infertile eggs" {
+  set_time_limit(120s)
+  tab = open_tab("/")
+  tab.click("Selected eggs (1,080)")
+  searches = ["fertile", "infert", "died", "late died", "leo", "cleo hatched", "90", "1,080"]
+  expect searches.map(search => found_by(tab, search).size) == [0, 142, 207, 143, 118, 39, 20, 1]
 }
