@@ -1,7 +1,8 @@
 import csv
 import test_tabs { BrowserTab, css, open_tab, wait }
-import ../driving { all_eggs, cells, parents, percent, stays, tray_name }
+import ../driving { all_eggs, cells, open_with, parents, percent, stays, tray_name }
 import ../rules/egg { Egg }
+import ../rules/files { the_nine }
 
 with test_tabs
 
@@ -128,4 +129,58 @@ test "a search for fertile doesn't find the infertile eggs" {
   tab.click("Selected eggs (1,080)")
   searches = ["fertile", "infert", "died", "late died", "leo", "cleo hatched", "90", "1,080"]
   expect searches.map(search => found_by(tab, search).size) == [0, 142, 207, 143, 118, 39, 20, 1]
+}
+
+const outcomes: List<Text> = ["hatched", "died late", "died early", "infertile", "incubating"]
+
+// Each outcome with each of these hens, cocks and trays. Some have parts of an outcome in them.
+const pens: List<(Text, Text, Text)> = [
+  ("ox", "ox", "f1"), ("tilly", "ed", "a1"), ("kate", "ox", "e2"),
+]
+
+fn plainly_found_by(search: Str) -> List<Text> {
+  var ids = List<Text>()
+  for i in 0..15 {
+    (id, (hen, cock, tray)) = ("{i + 1}", pens[i / 5])
+    is_found = search.words().list().all(word => {
+      " {outcomes[i % 5]}".contains(" {word}") or "{id} {hen} & {cock} {tray}".contains(word)
+    })
+
+    if is_found { ids.push(id) }
+  }
+
+  ids
+}
+
+test "a word finds an outcome from the start of a word, and a number, name or tray anywhere" {
+  set_time_limit(120s)
+  rows = List.filled_by(15, i => {
+    (hen, cock, tray) = pens[i / 5]
+    "{i + 1},{outcomes[i % 5]},{i / 5 + 1},{hen.upper_ascii()},{cock},3,1,{tray},1000"
+  })
+
+  tab = open_with("{the_nine}\n{rows.join("\n")}")
+  tab.click("Selected eggs (15)")
+  for word in each(outcomes).words() {
+    for start in 0..word.size {
+      for end in [start + 1, min(start + 3, word.size), word.size] {
+        // A part that's beside its whole word still has to be found for itself.
+        part = word[start..end]
+        for search in ["{part}", "{word} {part}", "{part} 1"] {
+          expect (search, found_by(tab, search)) == (search, plainly_found_by(search))
+        }
+      }
+    }
+  }
+}
+
+test "a search ignores capitals and accents, and says so if it leaves none of the selected eggs" {
+  tab = open_with(
+    "{the_nine}\n1,Infertile,1,Nala,Rex,3,1,D7,1000\n2,Infertile,2,Tílly,Rex,3,1,D7,1000"
+  )
+  tab.click("Selected eggs (2)")
+  expect found_by(tab, "ÍNFERT") == ["1", "2"] and found_by(tab, "TIL") == ["2"]
+  expect found_by(tab, "FÉRTILE") == []
+  tab.click("Clear filters")
+  expect cells(tab, 1) == ["1", "2"]
 }
