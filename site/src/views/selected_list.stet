@@ -6,6 +6,7 @@ import extra/data_table { Query, column }
 import ../board
 import ../hatchery
 import ../rules/egg { Egg }
+import ../rules/search
 import ../rules/spreadsheet
 import ../rules/words
 import ./egg_sheet { EggLink }
@@ -42,7 +43,10 @@ var query = Query { page_size: 10 }
 pub fn start_over() { @query = Query { page_size: @query.page_size } }
 
 pub view SelectedList() {
-  live rows = board.selected.map(row_for)
+  live searched = @query.search_words()
+  live eggs =
+    board.selected.filter(egg => not @searched.any(word => search.is_false_match(egg, word)))
+  live rows = @eggs.map(row_for)
   live columns = [
     column("id", "Egg", cell_class: "card-top"),
     column("outcome", "Outcome", cell_class: "card-top"),
@@ -58,8 +62,8 @@ pub view SelectedList() {
 
   // The file has the rows that the search has left, in the table's order.
   fn download() {
-    eggs = @table.matching_rows().map(row => hatchery.egg_with_id(row.id))
-    Files.download(File([spreadsheet.write(eggs)], "eggs.csv"))
+    found = @table.matching_rows().map(row => hatchery.egg_with_id(row.id))
+    Files.download(File([spreadsheet.write(found)], "eggs.csv"))
   }
 
   <div class="row">
