@@ -54,6 +54,8 @@ fn separator_of(text: Str, wanted: [Str]) -> csv.Separator {
 }
 
 fn count_found(text: Str, separator: csv.Separator, wanted: [Str]) -> Size {
+  // Even its first row costs a pass over the whole text, to repair it.
+  if not text.has(separator) { return 0 }
   top = split(text, separator, most_rows: 1) catch _ { return 0 }
   headings = top.first() else return 0
   wanted.count(name => headings.cells.any(cell => cell.equals_no_case_ascii(name)))
