@@ -1,5 +1,5 @@
-// The list's search finds a word anywhere in a row, but an outcome only counts from the start of one
-// of its own words. Otherwise "fertile" would find the infertile eggs.
+// The list's search finds a word anywhere in a row, but an outcome only counts from the start of
+// one of its own words. Otherwise "fertile" would find the infertile eggs.
 import text_search
 import ./egg { Egg }
 
