@@ -99,6 +99,18 @@ test "a stalled egg needs weighing again and is marked in its tray, and a new on
   expect not story_of(tab, 21).contains(" air ")
 }
 
+test "an egg that gains weight needs drier air, though it's forecast to end below zero" {
+  tab = open_twenty_and([egg_row(21, "Incubating", [(28, 600), (35, 1000)])])
+  expect tab.texts(css("#lists td"))[6..] == ["Below now", "-28.57%", "Drier air"]
+}
+
+test "the eggs like one that has only Day 0 are the whole season" {
+  tab = open_twenty_and([egg_row(21, "Incubating", [])])
+  expect story_of(tab, 21).starts_with("It has only its first weighing")
+  tab.click("See how eggs like this one did")
+  expect boxes(tab).size == 2 and tab.texts(css("#selected-count")) == ["21 of 21 eggs selected"]
+}
+
 test "an egg that went off the chart ended above, and the replay knows only its first weighings" {
   tab = open_twenty_and([egg_row(21, "Died late", [(20, 930), (30, 800), (40, 700)])])
   expect tab.texts(css("#endings .note"))[2] == "1 of 2 fertile"
