@@ -1,5 +1,6 @@
 import test_tabs { css, open_tab, wait }
-import ./driving { all_eggs, boxes, shows_just, stays }
+import ./answers { all_eggs, stays }
+import ./driving { boxes, shows_just }
 
 with test_tabs
 

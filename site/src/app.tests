@@ -1,5 +1,6 @@
 import test_tabs { css, open_tab }
-import ./driving { all_eggs, pixels }
+import ./answers { all_eggs }
+import ./driving { pixels }
 
 with test_tabs
 

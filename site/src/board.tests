@@ -1,7 +1,8 @@
 // Runs a series of presses on the page and on a plain model, and compares them after each one.
 import random
 import test_tabs { BrowserTab, css, open_tab, wait }
-import ./driving { all_eggs, boxes, counts, hatch_rate, stays, tray_name }
+import ./answers { all_eggs, counts, hatch_rate, stays, tray_name }
+import ./driving { boxes }
 import ./rules/egg { Egg }
 
 // With so few choices, a series often presses the same thing twice.

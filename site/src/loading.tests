@@ -1,11 +1,9 @@
 import csv
 import test_tabs { BrowserTab, css, open_tab, wait }
-import ./driving { boxes, cells, choose_file, open_with }
+import ./driving { boxes, cells, choose_file, open_with, selected_count }
 import ./rules/files { file_of, one_egg, the_twenty, three_slips, twenty_and, twenty_with_notes }
 
 with test_tabs
-
-fn selected(tab: BrowserTab) -> Text { tab.texts(css("#selected-count"))[0] }
 
 test "a file loads, names itself and what was ignored, and the charts have just its pens and trays" {
   tab = open_tab("/")
@@ -14,7 +12,7 @@ test "a file loads, names itself and what was ignored, and the charts have just 
   expect tab.has_text(css(".masthead p"), "These records are from farm.csv.")
   expect not tab.has_text(css(".masthead p"), "made up")
   expect tab.texts(css("#ignored")) == ["Ignored 1 column: Notes."]
-  expect selected(tab) == "1 of 1 egg selected" and tab.texts(css("#hatch-rate b")) == ["–"]
+  expect selected_count(tab) == "1 of 1 egg selected" and tab.texts(css("#hatch-rate b")) == ["–"]
   expect tab.texts(css(".outcome b")) == ["0", "0", "0", "0", "1"]
   expect tab.texts(css(".pen .parents")) == ["12 Nala & Rex"]
   expect tab.texts(css(".incubator > b")) == ["Incubator D"]
@@ -41,12 +39,12 @@ test "a loaded egg is listed, downloaded and opened by its own number, with its 
 test "a file with slips lists them, and changes nothing" {
   tab = open_with(file_of(the_twenty()))
   tab.click("Add a box")
-  (drawn, count) = (boxes(tab), selected(tab))
+  (drawn, count) = (boxes(tab), selected_count(tab))
   choose_file(tab, three_slips(), name: "slips.csv")
   expect tab.texts(css(".refused li b")) == ["Row 3, Egg:", "Row 5, Tray:", "Row 8, Day 20:"]
   expect tab.has_text(css(".refused"), "It’s “G1”") and tab.count(css(".refused p")) == 0
   tab.click("Close")
-  expect drawn.size == 1 and boxes(tab) == drawn and selected(tab) == count
+  expect drawn.size == 1 and boxes(tab) == drawn and selected_count(tab) == count
   expect tab.is_enabled("Undo") and tab.has_text(css(".masthead"), "farm.csv")
 }
 
@@ -56,7 +54,7 @@ test "a file with two ditto marks is refused, and the season stays as it was" {
   expect tab.texts(css(".refused li"))
     == ["Row 3, Notes: A stray quote mark may have swallowed the rows below."]
   tab.click("Close")
-  expect selected(tab) == "1,080 of 1,080 eggs selected"
+  expect selected_count(tab) == "1,080 of 1,080 eggs selected"
 }
 
 test "a healthy egg is refused with a doubled comma, and is on course without it" {
@@ -65,7 +63,8 @@ test "a healthy egg is refused with a doubled comma, and is on course without it
   expect tab.texts(css(".refused li")) == ["Row 22: It has more cells than there are headings."]
   ending = each(",,", "", ",,\n{",".repeat(20)}")
   choose_file(tab, twenty_and("21,,12,Nala,Rex,3,1,D7,1000,975,951{ending}"))
-  expect selected(tab) == "21 of 21 eggs selected" and tab.is_visible("0 eggs heading off course")
+  expect selected_count(tab) == "21 of 21 eggs selected"
+    and tab.is_visible("0 eggs heading off course")
 }
 
 test "faults past the twentieth are counted, and the file can be chosen again once it's mended" {
@@ -76,7 +75,7 @@ test "faults past the twentieth are counted, and the file can be chosen again on
   choose_file(tab, "PK\u{3}\u{4}\u{0}")
   expect tab.has_text(css(".refused"), "save a copy as CSV")
   choose_file(tab, file_of(the_twenty()))
-  expect selected(tab) == "20 of 20 eggs selected" and tab.count(css("dialog, #ignored")) == 0
+  expect selected_count(tab) == "20 of 20 eggs selected" and tab.count(css("dialog, #ignored")) == 0
 }
 
 test "going back clears the selection and Undo, and a link to a pen that has gone is damaged" {
@@ -84,7 +83,7 @@ test "going back clears the selection and Undo, and a link to a pen that has gon
   tab.click(css("[data-pen='12']"))
   link = tab.address()
   tab.click("Back to the made-up season")
-  expect selected(tab) == "1,080 of 1,080 eggs selected" and tab.is_disabled("Undo")
+  expect selected_count(tab) == "1,080 of 1,080 eggs selected" and tab.is_disabled("Undo")
   expect tab.is_visible("58 eggs heading off course") and tab.address() == "/?show="
   expect not tab.is_visible("Back to the made-up season") and link == "/?show=pen-12"
   tab.visit(link)
@@ -115,6 +114,6 @@ test "the example file loads with no fault, and has a corridor and warnings" {
   ]
   tab.click("Download an example")
   choose_file(tab, tab.downloads()[0].text())
-  expect selected(tab) == "155 of 155 eggs selected" and tab.count(css("dialog, .alert")) == 0
+  expect selected_count(tab) == "155 of 155 eggs selected" and tab.count(css("dialog, .alert")) == 0
   expect tab.count(css("#corridor-summary b")) == 2 and cells(tab, 9).has("Damper air")
 }

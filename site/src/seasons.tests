@@ -1,6 +1,6 @@
 // What the page makes of loaded seasons. The figures are the ticket's.
 import test_tabs { BrowserTab, css, open_tab }
-import ./driving { boxes, choose_file, open_with }
+import ./driving { boxes, choose_file, open_with, selected_count }
 import ./rules/files { egg_row, file_of, large_file, one_egg, the_twenty }
 
 with test_tabs
@@ -15,7 +15,7 @@ fn corridor_ends(tab: BrowserTab) -> List<Text> { tab.texts(css("#corridor-summa
 
 fn select_all_heights(tab: BrowserTab, first_day: Int, last_day: Int) -> Text {
   tab.visit("/?show=box-{first_day}-{last_day}-0-240")
-  tab.texts(css("#selected-count b"))[0]
+  selected_count(tab)
 }
 
 fn story_of(tab: BrowserTab, id: Int) -> Text {
@@ -63,7 +63,8 @@ test "a chick that was last weighed on day 35 is carried on, for the corridor an
   expect tab.has_text(css("#carried"), ": 1 egg last weighed on day 35 to 39.")
   expect tab.attribute(css(".curve[data-egg='21']"), "points")?.ends_with(" 35,1610") == true
   expect story_of(tab, 21).ends_with("that’s 18.60%, so it ended above the corridor.")
-  expect select_all_heights(tab, 40, 40) == "20" and not tab.has_text(css(".remark"), "too young")
+  expect select_all_heights(tab, 40, 40) == "20 of 21 eggs selected"
+    and not tab.has_text(css(".remark"), "too young")
 }
 
 test "eggs that stopped on day 14 count everywhere but in the rates by final loss" {
@@ -81,8 +82,8 @@ test "eggs that stopped on day 14 count everywhere but in the rates by final los
   expect tab.texts(css("#too-soon"))[0].starts_with("2 eggs stopped too soon")
   expect tab.texts(css("#replay .note")) == replay_with_one_unlisted_death
   expect story_of(tab, 22).starts_with("It was last weighed on day 14,")
-  expect select_all_heights(tab, 14, 14) == "23"
-  expect select_all_heights(tab, 14, 20) == "20"
+  expect select_all_heights(tab, 14, 14) == "23 of 23 eggs selected"
+  expect select_all_heights(tab, 14, 20) == "20 of 23 eggs selected"
     and tab.has_text(css(".remark"), "Left out: 1 egg ")
 }
 
@@ -108,7 +109,7 @@ test "the eggs like one that has only Day 0 are the whole season" {
   tab = open_twenty_and([egg_row(21, "Incubating", [])])
   expect story_of(tab, 21).starts_with("It has only its first weighing")
   tab.click("See how eggs like this one did")
-  expect boxes(tab).size == 2 and tab.texts(css("#selected-count")) == ["21 of 21 eggs selected"]
+  expect boxes(tab).size == 2 and selected_count(tab) == "21 of 21 eggs selected"
 }
 
 test "an egg that went off the chart ended above, and the replay knows only its first weighings" {

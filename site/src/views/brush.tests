@@ -1,7 +1,8 @@
-import test_tabs { BrowserTab, css, open_blank_tab, open_tab, wait }
+import test_tabs { BrowserTab, css, open_tab, wait }
+import ../answers { all_eggs, stays }
 import ../driving {
-  all_eggs, boxes, choose_file, drag, open_on_phone, page_pixels, pixels, point, shows_just,
-  start_drag, stays, tap,
+  boxes, choose_file, drag, open_on_touch_screen, page_pixels, pixels, point, shows_just,
+  start_drag, tap,
 }
 import ../rules/files { twenty_with_notes }
 
@@ -84,9 +85,7 @@ test "the keys move, resize and remove a box" {
 }
 
 test "a finger draws a box, a second finger is ignored, and a canceled touch leaves nothing" {
-  tab = open_blank_tab()
-  tab.add_touch_screen()
-  tab.visit("/")
+  tab = open_on_touch_screen(width: 1280, height: 800)
   (from, to, aside) = (pixels(tab, 20.0, 6.0), pixels(tab, 30.0, 12.0), pixels(tab, 5.0, 20.0))
   tab.finger_down(css("#brush"), from.0, from.1)
   tab.finger_move(css("#brush"), to.0, to.1)
@@ -104,7 +103,7 @@ test "a finger draws a box, a second finger is ignored, and a canceled touch lea
 }
 
 fn phone_with_a_box_and_a_pick() -> BrowserTab {
-  tab = open_on_phone("/")
+  tab = open_on_touch_screen()
   choose_file(tab, twenty_with_notes([]))
   tab.visit("/?show=box-20-30-40-140_pen-12")
   tab

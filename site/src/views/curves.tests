@@ -1,5 +1,6 @@
 import test_tabs { BrowserTab, css, open_tab }
-import ../driving { all_eggs, boxes, corridor_on, shows_just, stays }
+import ../answers { all_eggs, corridor_edges, stays }
+import ../driving { boxes, shows_just }
 
 with test_tabs
 
@@ -12,11 +13,11 @@ test "the examples find what they're named for" {
   expect tab.is_visible(css(".hint"))
   tab.click("Lost too much")
   expect not tab.is_visible(css(".hint")) and shown_hatch_rate(tab) < 40
-  ceiling = corridor_on(all_eggs(), 35).1.ceil_div(10) * 10
+  ceiling = corridor_edges()[35].1.ceil_div(10) * 10
   expect shows_just(tab, all_eggs().filter(egg => stays(egg, 35, 38, ceiling, 2400)))
 
   tab.click("Lost too little")
-  floor = F64(corridor_on(all_eggs(), 38).0 / 10) / 10.0
+  floor = F64(corridor_edges()[38].0 / 10) / 10.0
   expect shown_hatch_rate(tab) < 40
     and boxes(tab) == ["Box 1: Days 35–38, 0.0–{floor.to_fixed(1)}%"]
   tab.click("Stayed on course")

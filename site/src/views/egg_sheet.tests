@@ -1,8 +1,6 @@
-import test_tabs { css, open_blank_tab, open_tab, wait }
-import ../driving {
-  all_eggs, boxes, carried_on, choose_file, corridor_on, drag, open_on_phone, parents, percent,
-  pixels, point, tap, tray_name,
-}
+import test_tabs { css, open_tab, wait }
+import ../answers { all_eggs, carried_on, corridor_edges, parents, percent, tray_name }
+import ../driving { boxes, choose_file, drag, open_on_touch_screen, pixels, point, tap }
 import ../rules/files { twenty_with_notes }
 
 with test_tabs
@@ -27,7 +25,7 @@ test "a row of the list opens its egg, with its parents, weights and forecast" {
     == List.filled_by(24, i => "{17 + i},{carried_on(egg, 17, 17 + i)}").join(" ")
   expect tab.attribute(css("dialog .trace"), "points")
     == List.filled_by(18, day => "{day},{egg.curve[day]}").join(" ")
-  expect egg.curve[17] > corridor_on(all_eggs(), 17).1
+  expect egg.curve[17] > corridor_edges()[17].1
   expect tab.texts(css("dialog .story")) == [
     "It’s above the corridor now. At this past week’s pace it will have lost "
       + "{percent(carried_on(egg, 17, 40))} by day 40. Damper air would slow its loss.",
@@ -73,10 +71,7 @@ test "eggs like an open one can be selected, and the chart comes back into view"
 }
 
 test "a tap on a curve opens its egg, which stays open" {
-  tab = open_blank_tab()
-  tab.add_touch_screen()
-  tab.resize(1000, 800)
-  tab.visit("/")
+  tab = open_on_touch_screen(width: 1000, height: 800)
   (x, y) = pixels(tab, 15.0, 5.0)
   tab.finger_down(css("#brush"), x, y)
   tab.finger_up()
@@ -85,7 +80,7 @@ test "a tap on a curve opens its egg, which stays open" {
 }
 
 test "on a phone, a tap on a curve doesn't press the button that appears under the finger" {
-  tab = open_on_phone("/")
+  tab = open_on_touch_screen()
   choose_file(tab, twenty_with_notes([]), name: "records.csv")
   tab.click("Stayed on course")
   tab.scroll_by(css("#brush"), 0.0, -2000.0)

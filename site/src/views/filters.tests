@@ -1,5 +1,6 @@
 import test_tabs { BrowserTab, css, open_tab, wait }
-import ../driving { all_eggs, boxes, drag, shows_just, stays }
+import ../answers { all_eggs, stays }
+import ../driving { boxes, drag, shows_just }
 
 with test_tabs
 

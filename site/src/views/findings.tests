@@ -1,5 +1,5 @@
 import test_tabs { BrowserTab, css, open_tab, wait }
-import ../driving { all_eggs, chicks, corridor_on, fertile, hatch_rate, is_listed_on, percent }
+import ../answers { all_eggs, chicks, corridor_edges, fertile, hatch_rate, is_listed_on, percent }
 import ../rules/egg { Egg }
 
 with test_tabs
@@ -13,8 +13,7 @@ fn expect_findings(tab: BrowserTab, list: Str, labels: [Str], groups: [List<Egg>
 
 test "the corridor that's drawn and described is the middle nine tenths of the chicks" {
   tab = open_tab("/")
-  eggs = all_eggs()
-  edges = List.filled_by(41, day => corridor_on(eggs, day))
+  edges = corridor_edges()
   expect tab.attribute(css(".chart .corridor-edge:first-of-type"), "points")
     == List.filled_by(41, day => "{day},{edges[day].0}").join(" ")
   expect tab.attribute(css(".chart .corridor-edge:last-of-type"), "points")
@@ -38,7 +37,7 @@ test "hatch rates are given by final loss, and for each side of the corridor" {
     expect tab.count(css("{column}.shaky")) == Int(fertile(eggs) < 10)
   }
 
-  (low, high) = corridor_on(finished, 40)
+  (low, high) = corridor_edges()[40]
   expect_findings(
     tab,
     "#endings",
@@ -54,7 +53,7 @@ test "hatch rates are given by final loss, and for each side of the corridor" {
 test "the replay splits finished eggs by what the list would have said on day 21" {
   tab = open_tab("/")
   finished = all_eggs().filter(egg => egg.outcome != :incubating)
-  edges = List.filled_by(41, day => corridor_on(finished, day))
+  edges = corridor_edges()
   expect_findings(
     tab,
     "#replay",
@@ -87,7 +86,7 @@ test "each column is as tall as its rate, and the corridor is shaded between its
     expect (bars[i].height - chart.height * rate / 100.0).abs() < 1.5
   }
 
-  ((low, high), shade) = (corridor_on(all_eggs(), 40), tab.bounding_box(css(".shade")))
+  ((low, high), shade) = (corridor_edges()[40], tab.bounding_box(css(".shade")))
   expect (shade.x - chart.x - chart.width * F64(low - 600) / 1800.0).abs() < 1.0
   expect (shade.width - chart.width * F64(high - low) / 1800.0).abs() < 1.0
 }

@@ -1,8 +1,6 @@
 import test_tabs { BrowserTab, css, open_tab }
-import ../driving {
-  all_eggs, chicks, counts, drag, fertile, fertility, finished, hatch_rate, open_with, shows_just,
-  stays,
-}
+import ../answers { all_eggs, chicks, counts, fertile, fertility, finished, hatch_rate, stays }
+import ../driving { drag, open_with, selected_count, shows_just }
 import ../rules/egg { Egg }
 import ../rules/files { egg_row, file_of, the_twenty }
 
@@ -10,7 +8,8 @@ with test_tabs
 
 fn expect_figures_of(tab: BrowserTab, eggs: [Egg]) {
   expected = counts(eggs)
-  expect tab.texts(css("#selected-count")) == ["{eggs.size.with_commas()} of 1,080 eggs selected"]
+  expect selected_count(tab) == "{eggs.size.with_commas()} of 1,080 eggs selected"
+  expect tab.texts(css("#selected-count b")) == [eggs.size.with_commas()]
   expect tab.texts(css(".outcome b")) == expected.map(count => "{count}")
   expect tab.texts(css(".total b")) == [expected.sum().with_commas()]
   expect tab.texts(css(".headline b")) == [hatch_rate(eggs), fertility(eggs)]
@@ -141,12 +140,12 @@ fn taken_out_on_day_14() -> List<Text> {
 test "finished eggs that stop before a box ends are counted, unless they had left it" {
   tab = open_with(file_of(the_twenty() + taken_out_on_day_14()))
   tab.visit("/?show=box-14-20-0-240")
-  expect tab.texts(css("#selected-count b")) == ["20"]
+  expect selected_count(tab) == "20 of 23 eggs selected"
   expect remarks(tab) == [one_too_young, stopped("2 finished eggs")]
 
   tab.type("Most loss in box 1", "9")
   tab.press("enter")
-  expect tab.texts(css("#selected-count b")) == ["20"]
+  expect selected_count(tab) == "20 of 23 eggs selected"
   expect remarks(tab) == [one_too_young, stopped("1 finished egg")]
 }
 
@@ -185,7 +184,7 @@ test "nothing below the remark moves when it has both counts either" {
 test "a box that ends after the season's last weighing says so, and suggests no taller one" {
   tab = open_with(file_of(the_twenty()).replace("Day 35,Day 40", "Day 34,Day 35"))
   tab.visit("/?show=box-36-40-0-240")
-  expect tab.texts(css("#selected-count b")) == ["0"]
+  expect selected_count(tab) == "0 of 20 eggs selected"
   expect remarks(tab) == [
     "No egg was weighed as late as day 40 this season, so try a box that ends sooner.",
     stopped("20 finished eggs"),

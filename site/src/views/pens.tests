@@ -1,8 +1,9 @@
 import test_tabs { BrowserTab, css, open_tab }
-import ../driving {
-  all_eggs, chicks, counts, drag, expect_emphasis, expect_row_of, fertile, fertility, finished,
-  hatch_rate, outcomes_tip, parents, shows_just, stays,
+import ../answers {
+  all_eggs, chicks, counts, fertile, fertility, finished, hatch_rate, outcomes_tip, parents, stays,
 }
+import ../driving { drag, shows_just }
+import ./marks { expect_emphasis, expect_row_of }
 import ../rules/egg { Egg }
 
 with test_tabs

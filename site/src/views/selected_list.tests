@@ -1,6 +1,7 @@
 import csv
 import test_tabs { BrowserTab, css, open_tab, wait }
-import ../driving { all_eggs, cells, open_with, parents, percent, stays, tray_name }
+import ../answers { all_eggs, parents, percent, stays, tray_name }
+import ../driving { cells, open_with }
 import ../rules/egg { Egg }
 import ../rules/files { the_nine }
 

@@ -1,8 +1,7 @@
 import test_tabs { BrowserTab, css, open_tab }
-import ../driving {
-  all_eggs, boxes, choose_file, corridor_on, counts, drag, expect_row_of, hatch_rate, open_with,
-  shows_just, stays,
-}
+import ../answers { all_eggs, corridor_edges, counts, hatch_rate, stays }
+import ../driving { boxes, choose_file, drag, open_with, selected_count, shows_just }
+import ./marks { expect_row_of }
 import ../rules/egg { Egg }
 import ../rules/files { egg_row, file_of, the_twenty }
 
@@ -129,14 +128,14 @@ test "a box and a picked tray leave each incubator's line as it was" {
   lines: List<Text> = ["Lost this season: 6 too dry, 3 too damp. Runs dry", nothing_lost]
   drag(tab, (39.9, 12.0), (39.8, 16.0))
   expect boxes(tab) == ["Box 1: Day 40, 12.0–16.0%"]
-  expect tab.texts(css("#selected-count b")) == ["20"] and air_lines(tab) == lines
+  expect selected_count(tab) == "20 of 29 eggs selected" and air_lines(tab) == lines
   tab.click(css("[data-tray=D7]"))
   expect tab.texts(css(".picked")) == ["Tray D7"] and air_lines(tab) == lines
 }
 
 test "the made-up incubators' lines count their own deaths, whatever is selected" {
   tab = open_tab(each("/", "/?show=box-20-22-90-140_pen-3_stored-long_incubator-B"))
-  (low, high) = corridor_on(all_eggs(), 40)
+  (low, high) = corridor_edges()[40]
   deaths = all_eggs().filter(egg => egg.outcome.name.starts_with("died"))
   lost = ["A", "B", "C"].map(letter => {
     endings = deaths.filter(egg => egg.tray.incubator.letter == letter).map(egg => egg.curve[40])

@@ -1,22 +1,18 @@
 import test_tabs { css, open_tab }
-import ../driving {
-  all_eggs, carried_on, cells, corridor_on, drag, first_day_outside, is_listed_on, parents, percent,
+import ../answers {
+  all_eggs, carried_on, corridor_edges, first_day_outside, is_listed_on, parents, percent,
   tray_name,
 }
+import ../driving { cells, drag }
 import ../rules/egg { Egg }
 
 with test_tabs
-
-fn edges() -> List<(Int, Int)> {
-  eggs = all_eggs()
-  List.filled_by(41, day => corridor_on(eggs, day))
-}
 
 fn final_loss(egg: Egg) -> Int { carried_on(egg, egg.curve.size - 1, 40) }
 
 // The eggs that should be listed, with the one that will miss by most first.
 fn off_course() -> List<Egg> {
-  corridor = edges()
+  corridor = corridor_edges()
   (low, high) = corridor[40]
   current = all_eggs().filter(egg => egg.outcome == :incubating)
   listed = current.filter(egg => is_listed_on(egg.curve.size - 1, egg, corridor))
@@ -26,7 +22,7 @@ fn off_course() -> List<Egg> {
 test "every egg that's heading outside is listed, worst first, with where it will end" {
   tab = open_tab("/")
   tab.type("Rows per page", "100")
-  (eggs, (low, high)) = (off_course(), edges()[40])
+  (eggs, (low, high)) = (off_course(), corridor_edges()[40])
   expect tab.is_visible("{eggs.size} eggs heading off course")
   expect tab.is_visible("Heading off course ({eggs.size})")
   expect tab.texts(css("#lists th"))
@@ -46,7 +42,7 @@ test "every egg that's heading outside is listed, worst first, with where it wil
 test "the list says which eggs are outside already, and on which day the others will leave" {
   tab = open_tab("/")
   tab.type("Rows per page", "100")
-  (corridor, headings) = (edges(), cells(tab, 7))
+  (corridor, headings) = (corridor_edges(), cells(tab, 7))
   expect headings.any(heading => heading.contains("from day"))
   for i, egg in off_course() {
     today = egg.curve.size - 1
@@ -83,7 +79,7 @@ test "no column is cut off on a small laptop" {
 
 test "a row's small drawing carries its egg on from today, measured from the corridor's middle" {
   tab = open_tab("/")
-  (egg, corridor) = (all_eggs()[989], edges())
+  (egg, corridor) = (all_eggs()[989], corridor_edges())
   ahead = List.filled_by(24, i => {
     (low, high) = corridor[17 + i]
     "{17 + i},{carried_on(egg, 17, 17 + i) - (low + high) / 2}"
@@ -104,7 +100,7 @@ test "an egg in its first week is listed if it's drying out" {
   tab = open_tab("/")
   tab.type("Rows per page", "100")
   egg = all_eggs()[1064]
-  expect egg.curve.size == 4 and egg.curve[3] > edges()[3].1
+  expect egg.curve.size == 4 and egg.curve[3] > corridor_edges()[3].1
   expect cells(tab, 1).has("1065")
 }
 
