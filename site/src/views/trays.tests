@@ -1,9 +1,9 @@
 import test_tabs { BrowserTab, css, open_tab }
 import ../answers { all_eggs, corridor_edges, counts, hatch_rate, stays }
 import ../driving { boxes, choose_file, drag, open_with, selected_count, shows_just }
-import ./marks { expect_row_of }
 import ../rules/egg { Egg }
 import ../rules/files { egg_row, file_of, the_twenty }
+import ./marks { expect_row_of }
 
 with test_tabs
 
