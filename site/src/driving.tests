@@ -1,6 +1,7 @@
 // Steps on the page, and ways to read it back, that the page tests share.
 import test_tabs { BrowserTab, css, open_blank_tab, open_tab, wait }
 import ./rules/egg { Egg }
+import ./rules/files { EggRow, file_of, the_twenty }
 
 // Chooses a file, and leaves the dialog open if it's refused.
 pub fn choose_file(tab: BrowserTab, text: Str, name: Str = "farm.csv") {
@@ -15,6 +16,10 @@ pub fn open_with(text: Str) -> BrowserTab {
   choose_file(tab, text)
   expect tab.count(css("dialog")) == 0
   tab
+}
+
+pub fn open_with_twenty_and(more: [EggRow]) -> BrowserTab {
+  open_with(file_of(the_twenty() + more))
 }
 
 // The screen is a phone's, unless it's given another size.

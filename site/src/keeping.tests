@@ -1,6 +1,6 @@
 import test_tabs { BrowserTab, css, open_tab, wait }
 import ./driving { boxes, choose_file, open_with }
-import ./rules/files { file_of, large_file, one_egg, the_nine, the_twenty, three_slips }
+import ./rules/files { EggRow, file_of, large_file, one_egg, the_nine, the_twenty, three_slips }
 
 with test_tabs
 
@@ -43,7 +43,8 @@ test "records that can't be kept are shown with a warning, and older ones don't 
 test "kept records that have been damaged are reported, and aren't shown in part" {
   tab = open_with(file_of(the_twenty()))
   kept = tab.stored(:local, key) else panic("they weren't kept")
-  tab.store(:local, key, each(kept.replace("934", "93"), kept.replace("csv", "")), is_heard: false)
+  (with_bad_weight, with_no_file) = (kept.replace("934", "93"), kept.replace("csv", ""))
+  tab.store(:local, key, each(with_bad_weight, with_no_file), is_heard: false)
   tab.reload()
   expect eggs_set(tab) == "1,080" and tab.has_text(css(".alert"), "couldn’t be read")
 }
@@ -51,7 +52,7 @@ test "kept records that have been damaged are reported, and aren't shown in part
 test "kept records come back even if a name looks like a swallowed row" {
   tab = open_tab("/")
   hen = "Nala,a,b,c,d\ne,f,g,h,i"
-  csv = "{the_nine}\r\n1,Hatched,12,\"{hen}\",Rex,3,1,D7,1000\r\n"
+  csv = file_of([EggRow { id: 1, outcome: "Hatched", hen: "\"{hen}\"" }], days: [])
 
   // An earlier version kept the first. The second is a good file, since it's split by semicolons.
   if each(true, false) {

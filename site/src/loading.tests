@@ -1,7 +1,9 @@
 import csv
 import test_tabs { BrowserTab, css, open_tab, wait }
 import ./driving { boxes, cells, choose_file, open_with, selected_count }
-import ./rules/files { file_of, one_egg, the_twenty, three_slips, twenty_and, twenty_with_notes }
+import ./rules/files {
+  EggRow, file_of, one_egg, the_twenty, three_slips, with_notes, with_typed_weights,
+}
 
 with test_tabs
 
@@ -50,7 +52,7 @@ test "a file with slips lists them, and changes nothing" {
 
 test "a file with two ditto marks is refused, and the season stays as it was" {
   tab = open_tab("/")
-  choose_file(tab, twenty_with_notes([(2, `"`), (11, `"`)]))
+  choose_file(tab, with_notes(the_twenty(), [(2, `"`), (11, `"`)]))
   expect tab.texts(css(".refused li"))
     == ["Row 3, Notes: A stray quote mark may have swallowed the rows below."]
   tab.click("Close")
@@ -59,17 +61,17 @@ test "a file with two ditto marks is refused, and the season stays as it was" {
 
 test "a healthy egg is refused with a doubled comma, and is on course without it" {
   tab = open_tab("/")
-  choose_file(tab, twenty_and("21,,12,Nala,Rex,3,1,D7,1000,,975,951,,"))
+  choose_file(tab, with_typed_weights(",975,951,,"))
   expect tab.texts(css(".refused li")) == ["Row 22: It has more cells than there are headings."]
   ending = each(",,", "", ",,\n{",".repeat(20)}")
-  choose_file(tab, twenty_and("21,,12,Nala,Rex,3,1,D7,1000,975,951{ending}"))
+  choose_file(tab, with_typed_weights("975,951{ending}"))
   expect selected_count(tab) == "21 of 21 eggs selected"
     and tab.is_visible("0 eggs heading off course")
 }
 
 test "faults past the twentieth are counted, and the file can be chosen again once it's mended" {
   tab = open_tab("/")
-  choose_file(tab, file_of(the_twenty()).replace(",3,1,D7", ",3,0,G7"))
+  choose_file(tab, file_of(the_twenty().map(row => EggRow { ..row, week: 0, tray: "G7" })))
   expect tab.count(css(".refused li")) == 20
   expect tab.texts(css(".refused p")) == ["And 20 more faults."]
   choose_file(tab, "PK\u{3}\u{4}\u{0}")

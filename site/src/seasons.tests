@@ -1,15 +1,13 @@
-// What the page makes of loaded seasons. The figures are the ticket's.
+// What the page makes of loaded seasons.
 import test_tabs { BrowserTab, css, open_tab }
-import ./driving { boxes, choose_file, open_with, selected_count }
-import ./rules/files { egg_row, file_of, large_file, one_egg, the_twenty }
+import ./driving { boxes, choose_file, open_with, open_with_twenty_and, selected_count }
+import ./rules/files { egg_row, file_of, large_file, nineteen_chicks, one_egg, the_twenty }
 
 with test_tabs
 
 // Of the twenty, eggs 1 and 20 are outside on day 20. Egg 2 is on the floor, and its rounded losses
 // of 3.97% and 6.10% carry on to 12.18%, which is just under it.
 const replay_with_one_unlisted_death: List<Text> = ["3 of 3 fertile", "17 of 18 fertile"]
-
-fn open_twenty_and(more: [Text]) -> BrowserTab { open_with(file_of(the_twenty() + more)) }
 
 fn corridor_ends(tab: BrowserTab) -> List<Text> { tab.texts(css("#corridor-summary b")) }
 
@@ -45,16 +43,16 @@ test "with too few chicks, the page says why it has no corridor, and never that 
 }
 
 test "twenty chicks make a corridor, and nineteen don't" {
-  tab = open_twenty_and([])
+  tab = open_with(file_of(the_twenty()))
   expect corridor_ends(tab) == ["12.20%", "15.60%"] and says_on_course(tab)
   expect tab.count(css("#carried, #too-soon, #unjudged")) == 0
 
-  choose_file(tab, file_of(the_twenty()).replace("20,Hatched", "20,Died late"))
+  choose_file(tab, nineteen_chicks())
   expect corridor_ends(tab) == [] and tab.texts(css("#hatch-rate b")) == ["95%"]
 }
 
 test "a chick that was last weighed on day 35 is carried on, for the corridor and its panel alone" {
-  tab = open_twenty_and([egg_row(21, "Hatched", [(28, 874), (35, 839)])])
+  tab = open_with_twenty_and([egg_row(21, "Hatched", [(28, 874), (35, 839)])])
   expect tab.has_text(css("#corridor-summary"), "of the 21 eggs that hatched")
   expect corridor_ends(tab) == ["12.20%", "15.80%"]
   expect tab.texts(css("#endings .note"))
@@ -68,7 +66,7 @@ test "a chick that was last weighed on day 35 is carried on, for the corridor an
 }
 
 test "eggs that stopped on day 14 count everywhere but in the rates by final loss" {
-  tab = open_twenty_and(
+  tab = open_with_twenty_and(
     [(21, "Infertile"), (22, "Died early"), (23, "Incubating")].map(((id, outcome)) => {
       egg_row(id, outcome, [(14, 951)])
     })
@@ -88,7 +86,7 @@ test "eggs that stopped on day 14 count everywhere but in the rates by final los
 }
 
 test "a stalled egg needs weighing again and is marked in its tray, and a new one isn't judged" {
-  tab = open_twenty_and([
+  tab = open_with_twenty_and([
     egg_row(21, "Incubating", [(7, 940), (14, 939)]),
     egg_row(22, "Incubating", []),
   ])
@@ -101,19 +99,19 @@ test "a stalled egg needs weighing again and is marked in its tray, and a new on
 }
 
 test "an egg that gains weight needs drier air, though it's forecast to end below zero" {
-  tab = open_twenty_and([egg_row(21, "Incubating", [(28, 600), (35, 1000)])])
+  tab = open_with_twenty_and([egg_row(21, "Incubating", [(28, 600), (35, 1000)])])
   expect tab.texts(css("#lists td"))[6..] == ["Below now", "-28.57%", "Drier air"]
 }
 
 test "the eggs like one that has only Day 0 are the whole season" {
-  tab = open_twenty_and([egg_row(21, "Incubating", [])])
+  tab = open_with_twenty_and([egg_row(21, "Incubating", [])])
   expect story_of(tab, 21).starts_with("It has only its first weighing")
   tab.click("See how eggs like this one did")
   expect boxes(tab).size == 2 and selected_count(tab) == "21 of 21 eggs selected"
 }
 
 test "an egg that went off the chart ended above, and the replay knows only its first weighings" {
-  tab = open_twenty_and([egg_row(21, "Died late", [(20, 930), (30, 800), (40, 700)])])
+  tab = open_with_twenty_and([egg_row(21, "Died late", [(20, 930), (30, 800), (40, 700)])])
   expect tab.texts(css("#endings .note"))[2] == "1 of 2 fertile"
   expect tab.count(css(".column[data-tip='22% or more: 0 of 1 hatched']")) == 1
   expect tab.texts(css("#replay .note")) == replay_with_one_unlisted_death
@@ -135,7 +133,7 @@ test "long names and a full hatchery fit a phone, a tablet and a laptop" {
   set_time_limit(120s)
   long = "Nala_the_Magnificent_of_Oudtshoorn_and_the_Little_Karoo"
   tab = open_tab("/")
-  choose_file(tab, large_file(144).replace("Hen 1,", "{long},"), name: "{long}.csv")
+  choose_file(tab, large_file(144, first_hen: long), name: "{long}.csv")
   tab.click(css("[data-pen='1']"))
   for width in [360, 768, 1280] {
     tab.resize(width, 800)

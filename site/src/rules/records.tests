@@ -1,7 +1,7 @@
 import ./egg { Outcome, Pen, Tray }
 import ./files {
-  egg_row, file_of, large_file, one_egg, the_nine, the_twenty, three_slips, twenty_and,
-  twenty_with_notes,
+  EggRow, egg_row, file_of, large_file, one_egg, the_nine, the_twenty, three_slips, with_notes,
+  with_typed_weights,
 }
 import ./samples { weighed }
 
@@ -66,12 +66,12 @@ test "every slip is listed with its row and heading, and what's wrong" {
 
 test "a pen keeps its names, case and all, and another pen may have any" {
   rows = the_twenty()
-  expect faults(file_of([rows[0], rows[1].replace("Nala", "nala"), rows[2].replace("Rex", "Max")]))
-    == [
-      "Row 3, Hen: It’s “nala”, but pen 12 has “Nala” in row 2.",
-      "Row 4, Cock: It’s “Max”, but pen 12 has “Rex” in row 2.",
-    ]
-  expect faults(file_of([rows[0], rows[1].replace("12,Nala", "13,Zuri")])) == []
+  renamed = [rows[0], EggRow { ..rows[1], hen: "nala" }, EggRow { ..rows[2], cock: "Max" }]
+  expect faults(file_of(renamed)) == [
+    "Row 3, Hen: It’s “nala”, but pen 12 has “Nala” in row 2.",
+    "Row 4, Cock: It’s “Max”, but pen 12 has “Rex” in row 2.",
+  ]
+  expect faults(file_of([rows[0], EggRow { ..rows[1], pen: 13, hen: "Zuri" }])) == []
 }
 
 test "a missing or repeated column is listed once, and the rows are still checked" {
@@ -84,41 +84,45 @@ test "a missing or repeated column is listed once, and the rows are still checke
 }
 
 test "the first twenty faults are listed in the spreadsheet's order, and the rest are counted" {
-  text = one_egg + "\nZ9,0,,,12,Nala,Rex,3,1,1424,1500,1463".repeat(12)
+  (bad_tray, bad_egg) = ("Z9", "0")
+  text = one_egg + "\n{bad_tray},{bad_egg},,,12,Nala,Rex,3,1,1424,1500,1463".repeat(12)
   expect places(text) == List.filled_by(20, i => "Row {3 + i / 2}, {["Tray", "Egg"][i % 2]}")
   expect read(text) fails Refusal { unlisted: 4, .. }
 }
 
 test "a short row ends in blanks, but a long one may have slipped" {
-  expect read(file_of(["1,,12,Nala,Rex,3,1,D7,1000", egg_row(2, "", [])])).eggs.size == 2
-  expect faults(file_of([egg_row(1, "", []) + each(",900", ",", ",,")]))
+  expect read(file_of([egg_row(1, "", [])]) + egg_row(2, "", []).nine_cells()).eggs.size == 2
+  expect faults(file_of([egg_row(1, "", [])]).trim() + each(",900", ",", ",,"))
     == ["Row 2: It has more cells than there are headings."]
 }
 
 test "a doubled comma is a fault, even if it pushes only a blank past the headings" {
-  expect faults(twenty_and("21,,12,Nala,Rex,3,1,D7,1000,,975,951,,"))
+  expect faults(with_typed_weights(",975,951,,"))
     == ["Row 22: It has more cells than there are headings."]
 }
 
 test "two bare ditto marks are a fault, and those that a spreadsheet saves aren't" {
   later = each(11, 3)
-  expect faults(twenty_with_notes([(2, `"`), (later, `"`)]))
+  expect faults(with_notes(the_twenty(), [(2, `"`), (later, `"`)]))
     == ["Row 3, Notes: A stray quote mark may have swallowed the rows below."]
-  expect read(twenty_with_notes([(2, `""""`), (later, `""""`)])).eggs.size == 20
+  expect read(with_notes(the_twenty(), [(2, `""""`), (later, `""""`)])).eggs.size == 20
 }
 
 test "a note on two lines may have fewer commas than the headings, and one on one line any number" {
-  expect read(twenty_with_notes([(2, "\"a,b,c,d,e,f\ng,h,i,j,k,l\"")])).eggs.size == 20
-  expect places(twenty_with_notes([(2, "\"a,b,c,d,e,f\ng,h,i,j,k,l,m\"")])) == ["Row 3, Notes"]
-  expect read(twenty_with_notes([(2, "\"a,b,c,d,e,f,g,h,i,j,k,l,m\"")])).eggs.size == 20
+  expect read(with_notes(the_twenty(), [(2, "\"a,b,c,d,e,f\ng,h,i,j,k,l\"")])).eggs.size == 20
+  expect places(with_notes(the_twenty(), [(2, "\"a,b,c,d,e,f\ng,h,i,j,k,l,m\"")]))
+    == ["Row 3, Notes"]
+  expect read(with_notes(the_twenty(), [(2, "\"a,b,c,d,e,f,g,h,i,j,k,l,m\"")])).eggs.size == 20
 }
 
 test "a cell that swallows rows is listed in its place, whatever its heading" {
-  text = twenty_with_notes([(2, `"`), (11, `"`)])
-  expect places(text.replace("2,Hatched,12,Nala,Rex,3,1,D7", "2,Hatched,12,Nala,Rex,3,1,G7"))
-    == ["Row 3, Tray", "Row 3, Notes", "Row 4, Tray"]
-  expect places(text.replace("Notes", "")) == ["Row 3, column 12 (no heading)"]
-  expect places(twenty_with_notes([(2, `"`)]).replace("Notes", `"Notes`)) == ["Row 1, Notes"]
+  dittos: List<(Int, Text)> = [(2, `"`), (11, `"`)]
+  misplaced =
+    the_twenty().map(row => if row.id is 2 | 12 { EggRow { ..row, tray: "G7" } } else { row })
+  expect places(with_notes(misplaced, dittos)) == ["Row 3, Tray", "Row 3, Notes", "Row 4, Tray"]
+  expect places(with_notes(the_twenty(), dittos).replace("Notes", ""))
+    == ["Row 3, column 12 (no heading)"]
+  expect places(with_notes(the_twenty(), [(2, `"`)]).replace("Notes", `"Notes`)) == ["Row 1, Notes"]
 }
 
 // A semicolon in `top` or `row` stands for the separator.

@@ -4,7 +4,7 @@ import ../driving {
   boxes, choose_file, drag, open_on_touch_screen, page_pixels, pixels, point, shows_just,
   start_drag, tap,
 }
-import ../rules/files { twenty_with_notes }
+import ../rules/files { the_twenty, with_notes }
 
 with test_tabs
 
@@ -104,7 +104,7 @@ test "a finger draws a box, a second finger is ignored, and a canceled touch lea
 
 fn phone_with_a_box_and_a_pick() -> BrowserTab {
   tab = open_on_touch_screen()
-  choose_file(tab, twenty_with_notes([]))
+  choose_file(tab, with_notes(the_twenty(), []))
   tab.visit("/?show=box-20-30-40-140_pen-12")
   tab
 }

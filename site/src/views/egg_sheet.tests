@@ -1,7 +1,7 @@
 import test_tabs { css, open_tab, wait }
 import ../answers { all_eggs, carried_on, corridor_edges, parents, percent, tray_name }
 import ../driving { boxes, choose_file, drag, open_on_touch_screen, pixels, point, tap }
-import ../rules/files { twenty_with_notes }
+import ../rules/files { the_twenty, with_notes }
 
 with test_tabs
 
@@ -81,7 +81,7 @@ test "a tap on a curve opens its egg, which stays open" {
 
 test "on a phone, a tap on a curve doesn't press the button that appears under the finger" {
   tab = open_on_touch_screen()
-  choose_file(tab, twenty_with_notes([]), name: "records.csv")
+  choose_file(tab, with_notes(the_twenty(), []), name: "records.csv")
   tab.click("Stayed on course")
   tab.scroll_by(css("#brush"), 0.0, -2000.0)
   drawn = boxes(tab)

@@ -1,8 +1,8 @@
 import test_tabs { BrowserTab, css, open_tab }
 import ../answers { all_eggs, chicks, counts, fertile, fertility, finished, hatch_rate, stays }
-import ../driving { drag, open_with, selected_count, shows_just }
+import ../driving { drag, open_with, open_with_twenty_and, selected_count, shows_just }
 import ../rules/egg { Egg }
-import ../rules/files { egg_row, file_of, the_twenty }
+import ../rules/files { EggRow, egg_row, file_of, the_twenty }
 
 with test_tabs
 
@@ -129,7 +129,7 @@ fn stopped(eggs: Str) -> Text { "Left out: {eggs} whose weighings stop before a 
 
 const one_too_young = "Left out: 1 egg still incubating, too young to have passed every box."
 
-fn taken_out_on_day_14() -> List<Text> {
+fn taken_out_on_day_14() -> List<EggRow> {
   [
     egg_row(21, "Died early", [(14, 951)]),
     egg_row(22, "Died early", [(14, 900)]),
@@ -138,7 +138,7 @@ fn taken_out_on_day_14() -> List<Text> {
 }
 
 test "finished eggs that stop before a box ends are counted, unless they had left it" {
-  tab = open_with(file_of(the_twenty() + taken_out_on_day_14()))
+  tab = open_with_twenty_and(taken_out_on_day_14())
   tab.visit("/?show=box-14-20-0-240")
   expect selected_count(tab) == "20 of 23 eggs selected"
   expect remarks(tab) == [one_too_young, stopped("2 finished eggs")]
@@ -151,16 +151,12 @@ test "finished eggs that stop before a box ends are counted, unless they had lef
 
 test "the count of eggs that stopped follows each pick, and shows while an outcome is pressed" {
   early = egg_row(21, "Infertile", [(14, 951)])
-  tab = open_with(
-    file_of(
-      the_twenty() + [
-        early,
-        early.replace("21,", "22,").replace("12,Nala,Rex", "4,Dot,Major"),
-        early.replace("21,", "23,").replace("Rex,3,", "Rex,8,"),
-        early.replace("21,", "24,").replace("D7", "A1"),
-      ]
-    )
-  )
+  tab = open_with_twenty_and([
+    early,
+    EggRow { ..early, id: 22, pen: 4, hen: "Dot", cock: "Major" },
+    EggRow { ..early, id: 23, stored: 8 },
+    EggRow { ..early, id: 24, tray: "A1" },
+  ])
   tab.visit("/?show=box-20-21-0-240")
   expect remarks(tab) == [stopped("4 finished eggs")]
   tab.click(css("[data-pen='12']"))
@@ -174,7 +170,7 @@ test "the count of eggs that stopped follows each pick, and shows while an outco
 }
 
 test "nothing below the remark moves when it has both counts either" {
-  tab = open_with(file_of(the_twenty() + taken_out_on_day_14()))
+  tab = open_with_twenty_and(taken_out_on_day_14())
   tab.resize(1280, 720)
   before = tab.bounding_box(css(".linked")).y
   drag(tab, (20.0, 23.0), (22.0, 22.0))
@@ -182,7 +178,7 @@ test "nothing below the remark moves when it has both counts either" {
 }
 
 test "a box that ends after the season's last weighing says so, and suggests no taller one" {
-  tab = open_with(file_of(the_twenty()).replace("Day 35,Day 40", "Day 34,Day 35"))
+  tab = open_with(file_of(the_twenty(last_day: 35), days: [20, 34, 35]))
   tab.visit("/?show=box-36-40-0-240")
   expect selected_count(tab) == "0 of 20 eggs selected"
   expect remarks(tab) == [
@@ -200,9 +196,7 @@ test "a box that ends after the season's last weighing says so, and suggests no 
 }
 
 test "that no egg was weighed so late is said of the season, and not of the picks" {
-  tab = open_with(
-    file_of(the_twenty() + [egg_row(21, "Infertile", [(14, 951)]).replace("D7", "A1")])
-  )
+  tab = open_with_twenty_and([EggRow { ..egg_row(21, "Infertile", [(14, 951)]), tray: "A1" }])
   tab.visit("/?show=box-20-21-0-240_tray-A-1")
   expect remarks(tab) == [
     "No egg matches all of that. Let go of a pen, a storage time or a tray.",

@@ -3,7 +3,7 @@ import test_tabs { BrowserTab, css, open_tab, wait }
 import ../answers { all_eggs, parents, percent, stays, tray_name }
 import ../driving { cells, open_with }
 import ../rules/egg { Egg }
-import ../rules/files { the_nine }
+import ../rules/files { EggRow, egg_row, file_of }
 
 with test_tabs
 
@@ -157,10 +157,17 @@ test "a word finds an outcome from the start of a word, and a number, name or tr
   set_time_limit(120s)
   rows = List.filled_by(15, i => {
     (hen, cock, tray) = pens[i / 5]
-    "{i + 1},{outcomes[i % 5]},{i / 5 + 1},{hen.upper_ascii()},{cock},3,1,{tray},1000"
+    EggRow {
+      id: i + 1,
+      outcome: outcomes[i % 5],
+      pen: i / 5 + 1,
+      hen: hen.upper_ascii(),
+      cock,
+      tray,
+    }
   })
 
-  tab = open_with("{the_nine}\n{rows.join("\n")}")
+  tab = open_with(file_of(rows))
   tab.click("Selected eggs (15)")
   for word in each(outcomes).words() {
     for start in 0..word.size {
@@ -176,9 +183,8 @@ test "a word finds an outcome from the start of a word, and a number, name or tr
 }
 
 test "a search ignores capitals and accents, and says so if it leaves none of the selected eggs" {
-  tab = open_with(
-    "{the_nine}\n1,Infertile,1,Nala,Rex,3,1,D7,1000\n2,Infertile,2,Tílly,Rex,3,1,D7,1000"
-  )
+  nala = egg_row(1, "Infertile", [])
+  tab = open_with(file_of([nala, EggRow { ..nala, id: 2, pen: 2, hen: "Tílly" }]))
   tab.click("Selected eggs (2)")
   expect found_by(tab, "ÍNFERT") == ["1", "2"] and found_by(tab, "TIL") == ["2"]
   expect found_by(tab, "FÉRTILE") == []

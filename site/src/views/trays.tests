@@ -1,8 +1,10 @@
 import test_tabs { BrowserTab, css, open_tab }
 import ../answers { all_eggs, corridor_edges, counts, hatch_rate, stays }
-import ../driving { boxes, choose_file, drag, open_with, selected_count, shows_just }
+import ../driving {
+  boxes, choose_file, drag, open_with, open_with_twenty_and, selected_count, shows_just,
+}
 import ../rules/egg { Egg }
-import ../rules/files { egg_row, file_of, the_twenty }
+import ../rules/files { EggRow, egg_row, file_of, nineteen_chicks, the_twenty }
 import ./marks { expect_row_of }
 
 with test_tabs
@@ -74,31 +76,25 @@ const nothing_lost = "Lost this season: 0 too dry, 0 too damp"
 test "chicks outside the corridor aren't lost, and with no corridor there's no line" {
   tab = open_with(file_of(the_twenty()))
   expect air_lines(tab) == [nothing_lost]
-  choose_file(tab, file_of(the_twenty()).replace("20,Hatched", "20,Died late"))
+  choose_file(tab, nineteen_chicks())
   expect air_lines(tab) == [] and tab.is_visible("Incubator D")
 }
 
 test "an egg that died on the corridor's edge wasn't lost to the air" {
-  tab = open_with(
-    file_of(
-      the_twenty() + [
-        egg_row(21, "Died late", [(40, 843)]),
-        egg_row(22, "Died late", [(40, 844)]),
-        egg_row(23, "Died early", [(40, 879)]),
-        egg_row(24, "Died late", [(40, 878)]),
-      ]
-    )
-  )
+  tab = open_with_twenty_and([
+    egg_row(21, "Died late", [(40, 843)]),
+    egg_row(22, "Died late", [(40, 844)]),
+    egg_row(23, "Died early", [(40, 879)]),
+    egg_row(24, "Died late", [(40, 878)]),
+  ])
   expect air_lines(tab) == ["Lost this season: 1 too dry, 1 too damp"]
 }
 
 test "an egg that's carried on from day 35 counts, and one that stopped too soon doesn't" {
-  tab = open_with(
-    file_of(
-      the_twenty()
-        + [egg_row(21, "Died late", [(28, 874), (35, 839)]), egg_row(22, "Died early", [(14, 900)])]
-    )
-  )
+  tab = open_with_twenty_and([
+    egg_row(21, "Died late", [(28, 874), (35, 839)]),
+    egg_row(22, "Died early", [(14, 900)]),
+  ])
   expect air_lines(tab) == ["Lost this season: 1 too dry, 0 too damp"]
 }
 
@@ -106,10 +102,10 @@ test "an egg that's carried on from day 35 counts, and one that stopped too soon
 fn open_with_deaths(dry: Int, damp: Int) -> BrowserTab {
   deaths = List.filled_by(dry + damp, i => {
     (tray, grams) = if i < dry { ("A1", 800) } else { ("A2", 900) }
-    egg_row(21 + i, "Died late", [(40, grams)]).replace("D7", tray)
+    EggRow { ..egg_row(21 + i, "Died late", [(40, grams)]), tray }
   })
 
-  open_with(file_of(the_twenty() + deaths))
+  open_with_twenty_and(deaths)
 }
 
 test "an incubator runs dry or damp when one count is 5 or more, and twice the other" {
@@ -152,7 +148,7 @@ test "the made-up incubators' lines count their own deaths, whatever is selected
 
 test "six trays that got a few eggs each week for 26 weeks fit a screen, with every egg apart" {
   rows = List.filled_by(364, i => {
-    egg_row(i + 1, "Incubating", []).replace(",1,D7,", ",{i / 14 + 1},A{i % 6 + 1},")
+    EggRow { id: i + 1, outcome: "Incubating", week: i / 14 + 1, tray: "A{i % 6 + 1}" }
   })
 
   tab = open_with(file_of(rows))
