@@ -64,6 +64,30 @@ test "every slip is listed with its row and heading, and what's wrong" {
   ]
 }
 
+test "if Day 0 is at fault, a later day is held only to what any egg may weigh" {
+  row = EggRow { id: 1, outcome: "", first_weight: 100, weighings: [(7, 975), (14, 200)] }
+  expect faults(file_of([row], days: [7, 14])) == [
+    "Row 2, Day 0: It’s “100”, but should be a whole number of grams from 500 to 3000.",
+    "Row 2, Day 14: It’s “200”, but should be blank, or whole grams from 250 to 3000 (half of Day "
+      + "0’s weight to all of it).",
+  ]
+}
+
+test "a fault quotes just the start of a long cell" {
+  row = egg_row(1, "Hatched on the second day with help from the vet", [])
+  expect faults(file_of([row], days: [])) == [
+    "Row 2, Outcome: It’s “Hatched on the second day with help from…”, but should be Hatched, Died "
+      + "late, Died early, Infertile, Incubating or blank.",
+  ]
+}
+
+test "a file may mix LF with CR LF, but not with a CR alone" {
+  (first, second) = (egg_row(1, "Hatched", []).nine_cells(), egg_row(2, "Hatched", []).nine_cells())
+  expect read("{the_nine}\n{first}\r\n{second}\n").eggs.size == 2
+  expect faults("{the_nine}\n{first}\r{second}\n")
+    == ["Row 2: It isn’t CSV: a CR isn't followed by an LF."]
+}
+
 test "a pen keeps its names, case and all, and another pen may have any" {
   rows = the_twenty()
   renamed = [rows[0], EggRow { ..rows[1], hen: "nala" }, EggRow { ..rows[2], cock: "Max" }]
@@ -123,6 +147,34 @@ test "a cell that swallows rows is listed in its place, whatever its heading" {
   expect places(with_notes(the_twenty(), dittos).replace("Notes", ""))
     == ["Row 3, column 12 (no heading)"]
   expect places(with_notes(the_twenty(), [(2, `"`)]).replace("Notes", `"Notes`)) == ["Row 1, Notes"]
+}
+
+// This has a line break, and more commas than any of these files' headings do.
+const swallowed = "\"a{",".repeat(20)}\nb\""
+
+test "a row's faults under one name are listed at the first column that's spelled that way" {
+  cells = EggRow { id: 1, outcome: "", tray: "G7" }.nine_cells()
+  expect places("Notes,{the_nine},Notes\n,{cells},{swallowed}") == ["Row 2, Notes", "Row 2, Tray"]
+  expect places("egg,{the_nine}\n0,{cells}") == ["Row 1, Egg", "Row 2, Egg", "Row 2, Tray"]
+  expect places("egg,{the_nine.replace("Egg", "Notes")},Egg\n0,{cells}")
+    == ["Row 1, Egg", "Row 2, Tray", "Row 2, Egg"]
+}
+
+test "a row's faults that are under no heading come first, and a missing column comes last" {
+  cells = EggRow { id: 1, outcome: "", tray: "G7" }.nine_cells()
+  expect places("{the_nine}\n{cells},{swallowed}")
+    == ["Row 2, column 10 (no heading)", "Row 2", "Row 2, Tray"]
+  expect places("{the_nine.replace("Egg", "Number")},Day 7,Day 7\n{cells}")
+    == ["Row 1, Day 7", "Row 1, Egg", "Row 2, Tray"]
+}
+
+test "a needed heading that has swallowed a row is missing, and blank in the rows that are left" {
+  file = file_of([egg_row(1, "", []), egg_row(2, "", [])], days: [], line_end: "\n")
+  expect faults(file.replace("Day 0", "\"Day 0").replace("1000\n2", "1000\"\n2")) == [
+    "Row 1, Day 0: This column is missing.",
+    "Row 1, Day 0: A stray quote mark may have swallowed the rows below.",
+    "Row 2, Day 0: It’s blank, but should be a whole number of grams from 500 to 3000.",
+  ]
 }
 
 // A semicolon in `top` or `row` stands for the separator.

@@ -52,6 +52,26 @@ test "a click draws no box" {
   expect boxes(tab) == [] and tab.is_disabled("Undo")
 }
 
+test "a mouse begins a drag at 4 pixels" {
+  tab = open_tab("/")
+  tab.resize(1280, 800)
+  (x, y) = pixels(tab, 5.0, 20.0)
+  distance = each(3.0, 4.0)
+  tab.point_at(css("#brush"), x, y)
+  tab.pointer_down()
+  tab.point_at(css("#brush"), x + distance, y)
+  tab.pointer_up()
+  expect boxes(tab) == if distance == 3.0 { [] } else { ["Box 1: Day 5, 20.0–20.0%"] }
+}
+
+test "a finger begins a drag at 16 pixels" {
+  tab = open_on_touch_screen(width: 1280, height: 800)
+  tap(tab, 5.0, 20.0, slip: 15.0)
+  expect boxes(tab) == []
+  tap(tab, 5.0, 20.0, slip: 16.0)
+  expect boxes(tab).size == 1
+}
+
 test "a drag is one step to undo, and so is Clear" {
   tab = open_tab("/")
   drag(tab, (20.0, 6.0), (30.0, 12.0))
@@ -81,6 +101,17 @@ test "the keys move, resize and remove a box" {
   for key in ["right", "up", "shift+left", "shift+up"] { tab.press_in(css(".frame"), key) }
   expect boxes(tab) == ["Box 1: Days 21–30, 6.1–12.2%"]
   tab.press("delete")
+  expect boxes(tab) == []
+}
+
+test "an arrow with Ctrl or Alt leaves a box as it is, and Backspace removes it" {
+  tab = open_tab("/?show=box-20-30-60-120")
+  for key in ["ctrl+right", "alt+up"] {
+    tab.press_in(css(".frame"), key)
+    expect boxes(tab) == ["Box 1: Days 20–30, 6.0–12.0%"]
+  }
+
+  tab.press("backspace")
   expect boxes(tab) == []
 }
 

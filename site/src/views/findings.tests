@@ -1,6 +1,8 @@
 import test_tabs { BrowserTab, css, open_tab, wait }
 import ../answers { all_eggs, chicks, corridor_edges, fertile, hatch_rate, is_listed_on, percent }
+import ../driving { open_with }
 import ../rules/egg { Egg }
+import ../rules/files { egg_row, file_of }
 
 with test_tabs
 
@@ -98,4 +100,11 @@ test "the keyboard can find out how many eggs are behind a column" {
   wait(1s)
   eggs = all_eggs().filter(egg => egg.outcome != :incubating and egg.curve[40] < 800)
   expect tab.is_visible("6–8%: {chicks(eggs)} of {fertile(eggs)} hatched")
+}
+
+test "the first column says so when it has taken a loss that's under 6%" {
+  (grams, label, tip) = each((950, "≤6%", "Under 8%"), (940, "6%", "6–8%"))
+  tab = open_with(file_of([egg_row(1, "Died late", [(40, grams)])], days: [40]))
+  expect tab.texts(css(".column small"))[0] == label
+  expect tab.attribute(css(".column:first-child"), "data-tip") == "{tip}: 0 of 1 hatched"
 }

@@ -191,3 +191,15 @@ test "a search ignores capitals and accents, and says so if it leaves none of th
   tab.click("Clear filters")
   expect cells(tab, 1) == ["1", "2"]
 }
+
+test "a search's download is in the list's order" {
+  tab = open_tab("/")
+  tab.click("Selected eggs (1,080)")
+  tab.type("Search these eggs", "cleo hatched")
+  wait(1s)
+  tab.click(css("#lists th button", text: "Lost"))
+  expect cells(tab, 1)[..3] == ["404", "833", "163"]
+  expect cells(tab, 8)[..3] == ["11.95%", "13.51%", "14.23%"]
+  ids = found_by(tab, "cleo hatched")
+  expect ids.size == 39 and ids[..3] == ["404", "833", "163"] and ids[38] == "383"
+}

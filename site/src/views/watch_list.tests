@@ -1,8 +1,5 @@
 import test_tabs { css, open_tab }
-import ../answers {
-  all_eggs, carried_on, corridor_edges, first_day_outside, is_listed_on, parents, percent,
-  tray_name,
-}
+import ../answers { all_eggs, carried_on, corridor_edges, first_day_outside, is_listed_on, parents, percent, tray_name }
 import ../driving { cells, drag }
 import ../rules/egg { Egg }
 
