@@ -3,7 +3,7 @@
 import ./rules/egg { Egg }
 import ./rules/season
 
-pub fn all_eggs() -> List<Egg> { season.make(1) }
+pub fn all_eggs() -> List<Egg> { season.made_up() }
 
 pub fn stays(egg: Egg, first_day: Int, last_day: Int, low: Int, high: Int) -> Bool {
   egg.curve.size > last_day and egg.curve[first_day..last_day + 1].all(loss => low <= loss <= high)

@@ -10,7 +10,7 @@ import ./rules/words
 import ./spotted
 import ./views/brush
 import ./views/curves { CurvesPanel }
-import ./views/egg_sheet { EggSheet }
+import ./views/egg_details { EggDetails }
 import ./views/filters
 import ./views/findings { CorridorPanel }
 import ./views/lists { EggList, Lists }
@@ -98,7 +98,7 @@ view Page() {
       <CorridorPanel/>
       <Lists shown={edit @shown_list}/>
     </div>
-    if spotted.opened is some(id) { <EggSheet egg={hatchery.egg_with_id(id)}/> }
+    if spotted.opened is some(id) { <EggDetails egg={hatchery.egg_with_id(id)}/> }
     if loading.is_open { <LoadDialog/> }
     <tooltips.Tooltips/>
     <toasts.ToastList/>

@@ -7,13 +7,11 @@ import ./rules/roster
 import ./rules/season
 import ./rules/tally { Tally }
 
-const seed = 1
-
 // The season is the made-up one unless the farmer has loaded their own.
 var loaded = keeping.recall()
 
 pub live file_name = @loaded?.file_name
-pub live eggs = if @loaded is some(own) { own.eggs } else { season.make(seed) }
+pub live eggs = if @loaded is some(own) { own.eggs } else { season.made_up() }
 pub live corridor = Corridor.find(@eggs)
 pub live pens = roster.pens(@eggs)
 pub live trays = roster.trays(@eggs)

@@ -5,7 +5,7 @@ import ./board
 import ./hatchery
 import ./keeping { Loaded }
 import ./rules/records { Refusal }
-import ./rules/sheet
+import ./rules/grid
 import ./spotted
 import ./views/brush
 import ./views/selected_list
@@ -48,7 +48,7 @@ pub action load(file: File) {
   file_name = Files.name(file)
   @failure = none
   bytes = await Files.read_bytes(file)
-  text = if bytes is some(read) { sheet.text_of(read) } else { none }
+  text = if bytes is some(read) { grid.text_of(read) } else { none }
   found = records.read(text else return fail_with(file_name, :unreadable)) catch refusal {
     return fail_with(file_name, :refused(refusal))
   }

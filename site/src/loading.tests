@@ -1,7 +1,9 @@
 import csv
 import test_tabs { BrowserTab, css, open_tab, wait }
 import ./driving { boxes, cells, choose_file, open_with, selected_count }
-import ./rules/files { EggRow, file_of, one_egg, the_twenty, three_slips, with_notes, with_typed_weights }
+import ./rules/files {
+  EggRow, file_of, one_egg, the_twenty, three_slips, with_notes, with_typed_weights,
+}
 
 with test_tabs
 

@@ -34,7 +34,7 @@ test "with too few chicks, the page says why it has no corridor, and never that 
 
   expect tab.texts(css(".warnings")) == ["Too few chicks for warnings"]
   expect tab.is_visible("Heading off course") and not says_on_course(tab)
-  expect tab.count(css(".corridor-edge, .shade, .question, #endings, #replay, .off-course")) == 0
+  expect tab.count(css(".corridor-edge, .shade, .example, #endings, #replay, .off-course")) == 0
   tab.click("Add a box")
   expect boxes(tab) == ["Box 1: Days 12–15, 0.0–24.0%"]
   tab.click("Clear")

@@ -1,6 +1,6 @@
 import ./samples { corridor_of, steady_egg, twenty_of_each, weighed }
 
-test "the corridor leaves out the two driest and two wettest of forty chicks" {
+test "the corridor leaves out the two driest and two dampest of forty chicks" {
   chicks = List.filled_by(40, i => steady_egg(11 + i * 7 % 40))
   corridor = Corridor.find(chicks) else panic("there are chicks")
   expect corridor.chick_count == 40

@@ -2,7 +2,7 @@
 import ./egg {
   Day, Egg, Grams, Incubator, Outcome, Pen, PenNumber, Shelf, Tray, Weights, final_day,
 }
-import ./sheet { Fault }
+import ./grid { Fault }
 import ./weighing { curve_through, never_exceeds_first, passes_through }
 
 // The columns that every file has. `rule` is both the page's explanation and part of a fault.
@@ -83,7 +83,7 @@ spec fn is_number(cell: Str, least: Int, most: Int) -> Bool {
   cell.parse_digits(10) is some(number) and least <= number <= most
 }
 
-// The ticket's limits on a row. Which words are outcomes and trays is left to the code.
+// The limits on a row that README.md gives. Which words are outcomes and trays is left to the code.
 pub spec fn is_good(entry: Entry) -> Bool {
   first = entry.cell(:first_weight).parse_digits(10) else 0
   is_number(entry.cell(:egg), 1, 999_999)

@@ -1,4 +1,4 @@
-// Where an incubating egg is heading, if it goes on losing water as it has for the past week.
+// Where an incubating egg is going, if it goes on losing water as it has for the past week.
 import ./corridor { Corridor, Side }
 import ./egg { Day, Egg, final_day }
 import ./weighing { weighing_by }
@@ -52,14 +52,14 @@ spec fn is_outside(loss: Int, corridor: Corridor, day: Int) -> Bool {
   loss < corridor.bands[day].low or loss > corridor.bands[day].high
 }
 
-spec fn is_heading_outside(egg: Egg, corridor: Corridor) -> Bool {
+spec fn is_off_course(egg: Egg, corridor: Corridor) -> Bool {
   egg.outcome == :incubating and egg.curve.size > 1 and any day in egg.curve.size - 1..=final_day {
     is_outside(expected_loss(egg, day), corridor, day)
   }
 }
 
 pub fn warning_for(egg: Egg, corridor: Corridor) -> Warning? {
-  claim (result is not none) == is_heading_outside(egg, corridor)
+  claim (result is not none) == is_off_course(egg, corridor)
   claim if result is some(warning) {
     warning.egg == egg
       and warning.day >= egg.age()
@@ -130,7 +130,7 @@ pub proof fn each_egg_gets_its_own_advice(egg: Egg, corridor: Corridor) {
 }
 
 pub fn warnings(eggs: [Egg], corridor: Corridor) -> List<Warning> {
-  claim result.map(warning => warning.egg) == eggs.filter(egg => is_heading_outside(egg, corridor))
+  claim result.map(warning => warning.egg) == eggs.filter(egg => is_off_course(egg, corridor))
   claim every warning in result { warning_for(warning.egg, corridor) == warning }
 
   eggs.filter_map(egg => warning_for(egg, corridor))
@@ -176,7 +176,7 @@ pub proof fn an_egg_that_has_lost_too_much_ends_above(egg: Egg, corridor: Corrid
 
 // This reads no weighing after `replayed`, so a replay can't gain from hindsight. The days since
 // the last one are left out too, as their losses are worked out from the next.
-spec fn was_heading_outside(egg: Egg, corridor: Corridor, replayed: Day) -> Bool {
+spec fn was_off_course(egg: Egg, corridor: Corridor, replayed: Day) -> Bool {
   today = weighing_by(egg.weights, replayed).0
   start = trend_start(today)
   today >= 1 and any day in today..=final_day {
@@ -192,15 +192,15 @@ spec fn was_heading_outside(egg: Egg, corridor: Corridor, replayed: Day) -> Bool
 // hatch rates show how much a warning is worth.
 pub fn replay(eggs: [Egg], corridor: Corridor, day: Day) -> (List<Egg>, List<Egg>) {
   spec judged = eggs.filter(egg => egg.outcome != :incubating)
-  claim result.0 == judged.filter(egg => was_heading_outside(egg, corridor, day))
-  claim result.1 == judged.filter(egg => not was_heading_outside(egg, corridor, day))
+  claim result.0 == judged.filter(egg => was_off_course(egg, corridor, day))
+  claim result.1 == judged.filter(egg => not was_off_course(egg, corridor, day))
 
   var warned = List<Egg>(), passed = List<Egg>()
   for at, egg in eggs {
     spec done = eggs[..at].filter(other => other.outcome != :incubating)
 
-    invariant warned == done.filter(other => was_heading_outside(other, corridor, day))
-    invariant passed == done.filter(other => not was_heading_outside(other, corridor, day))
+    invariant warned == done.filter(other => was_off_course(other, corridor, day))
+    invariant passed == done.filter(other => not was_off_course(other, corridor, day))
 
     if egg.outcome == :incubating { continue }
     days = weighing_by(egg.weights, day).0 + 1
@@ -211,7 +211,7 @@ pub fn replay(eggs: [Egg], corridor: Corridor, day: Day) -> (List<Egg>, List<Egg
       outcome: :incubating,
     }
 
-    prove is_heading_outside(as_it_was, corridor) == was_heading_outside(egg, corridor, day)
+    prove is_off_course(as_it_was, corridor) == was_off_course(egg, corridor, day)
     if warning_for(as_it_was, corridor) is none { passed.push(egg) } else { warned.push(egg) }
   }
 

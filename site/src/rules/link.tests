@@ -26,7 +26,7 @@ test "a damaged link isn't read at all" {
     "incubator-D",
     "",
   )
-  expect read_for(season.make(1), "pen-3_{damage}") is none
+  expect read_for(season.made_up(), "pen-3_{damage}") is none
 }
 
 test "a link may name just the pens, incubators and trays that the season has" {

@@ -2,8 +2,8 @@
 import csv
 import ./egg { Egg, final_day }
 import ./entry { Entry, Fact, day_heading, is_egg_of, is_good }
-import ./sheet { Fault, Row }
-import ./spreadsheet
+import ./grid { Fault, Row }
+import ./download
 
 pub const most_eggs = 5000
 const listed_faults = 20
@@ -27,7 +27,7 @@ pub fn read_back(text: Str) -> List<Egg> {
 }
 
 fn rows_in(text: Str) -> List<Row> {
-  rows = sheet.rows_of(text, Fact.all.map(fact => fact.heading)) catch fault {
+  rows = grid.rows_of(text, Fact.all.map(fact => fact.heading)) catch fault {
     fail Refusal { faults: [fault] }
   }
 
@@ -289,7 +289,7 @@ pub fn write(eggs: [Egg]) -> Text {
   var file = csv.Writer.for_programs(',')
   file.write_row(Fact.all.map(fact => Text(fact.heading)) + days.map(day_heading))
   for egg in eggs {
-    file.write_row(spreadsheet.facts(egg) + days.map(day => weight_cell(egg, day)))
+    file.write_row(download.facts(egg) + days.map(day => weight_cell(egg, day)))
   }
 
   file.take_text()

@@ -40,7 +40,7 @@ pub fn weighed(weighings: [(Int, Int)], outcome: Outcome = :hatched, id: Int = 1
 // Twenty copies of each egg, so that even one chick is enough for a corridor.
 pub fn twenty_of_each(eggs: [Egg]) -> List<Egg> { eggs.flat_map(egg => List.filled(20, egg)) }
 
-// A corridor whose edges are the curves of the wettest and the driest chicks.
+// A corridor whose edges are the curves of the dampest and the driest chicks.
 pub fn corridor_of(eggs: [Egg]) -> Corridor {
   Corridor.find(twenty_of_each(eggs)) else panic("there are chicks")
 }

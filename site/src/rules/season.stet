@@ -59,7 +59,13 @@ fn humidifier_fault(incubator: Incubator, date: Int) -> F64 {
   if incubator == :b and (88 <= date < 97 or date > today - 6) { 1.35 } else { 1.0 }
 }
 
-pub fn make(seed: Int) -> List<Egg> {
+// A shared link means the same eggs only as long as this seed stays the same.
+const shown_seed = 1
+
+// The season that the page shows until the farmer loads their own.
+pub fn made_up() -> List<Egg> { make(shown_seed) }
+
+fn make(seed: Int) -> List<Egg> {
   var rng = random.new(seed), eggs = List<Egg>()
   for week in 1..=weeks {
     for incubator in incubators {

@@ -15,7 +15,7 @@ fn hatch_percent(eggs: [Egg]) -> Int {
 }
 
 test "losing too much or too little harms the chick" {
-  eggs = make(1)
+  eggs = made_up()
   expect hatch_percent(eggs.filter(egg => 1200 <= egg.latest_loss() <= 1600)) > 80
   expect hatch_percent(eggs.filter(egg => egg.latest_loss() < 1000)) < 40
   expect hatch_percent(eggs.filter(egg => egg.latest_loss() > 1800)) < 40

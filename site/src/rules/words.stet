@@ -29,7 +29,8 @@ pub fn no_corridor() -> Text {
     + "from, each weighed on day {carried_from} or later."
 }
 
-pub fn heading(warning: Warning) -> Text {
+// Where an egg leaves the corridor, and when.
+pub fn departure(warning: Warning) -> Text {
   side = if warning.side == :above { "Above" } else { "Below" }
   if warning.day == warning.egg.age() { "{side} now" } else { "{side} from day {warning.day}" }
 }

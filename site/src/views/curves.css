@@ -32,10 +32,10 @@ footer { display: flex; flex-wrap: wrap; justify-content: space-between; gap: 4p
 
 .key { display: flex; align-items: center; gap: 6px }
 
-.questions { display: flex; flex-wrap: wrap; align-items: center; gap: 5px }
-.question { padding: 3px 9px; border: 1px solid var(--rule); border-radius: 2em; font-size: 12px }
-.question:hover { background: var(--sand) }
-.question[aria-pressed="true"] { background: var(--ink); color: var(--shell) }
+.examples { display: flex; flex-wrap: wrap; align-items: center; gap: 5px }
+.example { padding: 3px 9px; border: 1px solid var(--rule); border-radius: 2em; font-size: 12px }
+.example:hover { background: var(--sand) }
+.example[aria-pressed="true"] { background: var(--ink); color: var(--shell) }
 
 @media (width < 720px) {
   .caption { top: 4px; left: 4px; padding: 6px 8px; font-size: 12px }

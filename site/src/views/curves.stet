@@ -5,7 +5,7 @@ import ../board
 import ../hatchery
 import ../rules/corridor { Corridor }
 import ../rules/egg { Egg }
-import ../rules/questions { Question }
+import ../rules/example_boxes { Example }
 import ../rules/scale
 import ../rules/selection { Selection }
 import ../rules/words
@@ -18,7 +18,7 @@ pub view CurvesPanel() {
   <section id="curves" class="panel" aria-label="Weight lost">
     <header>
       <h2>"Weight lost since setting"</h2>
-      if hatchery.corridor is some(corridor) { <Questions corridor={corridor}/> }
+      if hatchery.corridor is some(corridor) { <Examples corridor={corridor}/> }
       <Tools/>
     </header>
     <Axes class="chart">
@@ -41,17 +41,17 @@ pub view CurvesPanel() {
   </section>
 }
 
-view Questions(corridor: Corridor) {
-  <div class="questions" role="group" aria-label="Examples">
+view Examples(corridor: Corridor) {
+  <div class="examples" role="group" aria-label="Examples">
     <span class="note">"Try"</span>
-    for question in Question.all {
-      example = Selection { boxes: question.boxes(corridor) }
+    for example in Example.all {
+      shown = Selection { boxes: example.boxes(corridor) }
       <button
-        class="plain question"
-        aria-pressed={board.boxes == example.boxes}
-        on.click={board.start_over_with(example)}
+        class="plain example"
+        aria-pressed={board.boxes == shown.boxes}
+        on.click={board.start_over_with(shown)}
       >
-        {question.label}
+        {example.label}
       </button>
     }
   </div>

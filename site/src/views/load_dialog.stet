@@ -5,7 +5,7 @@ import uploads
 import widgets/dialog
 import ../loading { Failure }
 import ../rules/entry { Fact }
-import ../rules/example
+import ../rules/example_file
 import ../rules/records { most_eggs }
 
 pub view LoadDialog() {
@@ -30,7 +30,7 @@ pub view LoadDialog() {
         >
           <Icon name={icons.upload}/>"Choose a CSV file"
         </uploads.FileButton>
-        <button on.click={Files.download(File([example.file()], "example-records.csv"))}>
+        <button on.click={Files.download(File([example_file.file()], "example-records.csv"))}>
           <Icon name={icons.download}/>"Download an example"
         </button>
       </div>

@@ -1,5 +1,7 @@
 import test_tabs { BrowserTab, css, open_tab }
-import ../answers { all_eggs, chicks, counts, fertile, fertility, finished, hatch_rate, outcomes_tip, parents, stays }
+import ../answers {
+  all_eggs, chicks, counts, fertile, fertility, finished, hatch_rate, outcomes_tip, parents, stays,
+}
 import ../driving { drag }
 import ../rules/egg { Egg }
 import ./marks { expect_bars_of, expect_emphasis, expect_row_of }

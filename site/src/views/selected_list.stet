@@ -7,9 +7,9 @@ import ../board
 import ../hatchery
 import ../rules/egg { Egg }
 import ../rules/search
-import ../rules/spreadsheet
+import ../rules/download
 import ../rules/words
-import ./egg_sheet { EggLink }
+import ./egg_details { EggLink }
 
 data Row {
   id: Int,
@@ -61,14 +61,14 @@ pub view SelectedList() {
     data_table.table(@rows, row => "{row.id}", @columns, @query, on.query: @query = value)
 
   // The file has the rows that the search has left, in the table's order.
-  fn download() {
+  fn save_file() {
     found = @table.matching_rows().map(row => hatchery.egg_with_id(row.id))
-    Files.download(File([spreadsheet.write(found)], "eggs.csv"))
+    Files.download(File([download.write(found)], "eggs.csv"))
   }
 
   <div class="row">
     <data_table.Search table={@table} label="Search these eggs"/>
-    <button class="end" disabled={@table.total == 0} on.click={download()}>
+    <button class="end" disabled={@table.total == 0} on.click={save_file()}>
       <Icon name={icons.download}/>"Download CSV"
     </button>
   </div>

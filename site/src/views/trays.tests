@@ -1,6 +1,8 @@
 import test_tabs { BrowserTab, css, open_tab }
 import ../answers { all_eggs, corridor_edges, counts, hatch_rate, stays }
-import ../driving { boxes, choose_file, drag, open_with, open_with_twenty_and, selected_count, shows_just }
+import ../driving {
+  boxes, choose_file, drag, open_with, open_with_twenty_and, selected_count, shows_just,
+}
 import ../rules/egg { Egg }
 import ../rules/files { EggRow, egg_row, file_of, nineteen_chicks, the_twenty }
 import ./marks { expect_row_of }

@@ -8,7 +8,7 @@ import ../rules/egg { Egg, final_day }
 import ../rules/forecast { Warning, trend_days }
 import ../rules/scale
 import ../rules/words
-import ./egg_sheet { EggLink }
+import ./egg_details { EggLink }
 
 data Row {
   id: Int,
@@ -17,7 +17,7 @@ data Row {
   age: Int,
   lost: Int,
   expected: Int,
-  heading: Text,
+  departure: Text,
   needs: Text,
 }
 
@@ -32,7 +32,7 @@ fn row_for(warning: Warning) -> Row {
     age: egg.age(),
     lost: egg.latest_loss(),
     expected: forecast.expected_loss(egg, final_day),
-    heading: words.heading(warning),
+    departure: words.departure(warning),
     needs: warning.need().label,
   }
 }
@@ -71,7 +71,7 @@ view Warnings(corridor: Corridor) {
     column("age", "Day", cell_class: "wide-only"),
     column("lost", "Lost", cell_class: "wide-only"),
     column("course", "Course", cell_class: "card-top", has_data: false),
-    column("heading", "Corridor"),
+    column("departure", "Corridor"),
     column("expected", "By day {final_day}"),
     column("needs", "Needs"),
   ]

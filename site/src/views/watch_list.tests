@@ -1,5 +1,8 @@
 import test_tabs { css, open_tab }
-import ../answers { all_eggs, carried_on, corridor_edges, first_day_outside, is_listed_on, parents, percent, tray_name }
+import ../answers {
+  all_eggs, carried_on, corridor_edges, first_day_outside, is_listed_on, parents, percent,
+  tray_name,
+}
 import ../driving { cells, drag }
 import ../rules/egg { Egg }
 
@@ -39,16 +42,16 @@ test "every egg that's heading outside is listed, worst first, with where it wil
 test "the list says which eggs are outside already, and on which day the others will leave" {
   tab = open_tab("/")
   tab.type("Rows per page", "100")
-  (corridor, headings) = (corridor_edges(), cells(tab, 7))
-  expect headings.any(heading => heading.contains("from day"))
+  (corridor, departures) = (corridor_edges(), cells(tab, 7))
+  expect departures.any(departure => departure.contains("from day"))
   for i, egg in off_course() {
     today = egg.curve.size - 1
-    expect (headings[i] == "Above now") == (egg.curve[today] > corridor[today].1)
-    expect (headings[i] == "Below now") == (egg.curve[today] < corridor[today].0)
+    expect (departures[i] == "Above now") == (egg.curve[today] > corridor[today].1)
+    expect (departures[i] == "Below now") == (egg.curve[today] < corridor[today].0)
 
     day = first_day_outside(today, egg, corridor) else panic("it's off course")
     side = if carried_on(egg, today, day) > corridor[day].1 { "Above" } else { "Below" }
-    expect headings[i] == if day == today { "{side} now" } else { "{side} from day {day}" }
+    expect departures[i] == if day == today { "{side} now" } else { "{side} from day {day}" }
   }
 }
 

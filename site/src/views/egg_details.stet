@@ -6,7 +6,7 @@ import widgets/dialog
 import ../board
 import ../hatchery
 import ../rules/egg { Egg }
-import ../rules/questions
+import ../rules/gates
 import ../rules/selection { Selection }
 import ../rules/story
 import ../rules/words
@@ -24,14 +24,14 @@ pub view EggLink(id: Int) {
 action find_eggs_like(egg: Egg) {
   skip if running
 
-  board.start_over_with(Selection { boxes: questions.like(egg) })
+  board.start_over_with(Selection { boxes: gates.like(egg) })
   spotted.close()
   await next_draw()
   Window.focus("brush")
   Window.scroll_into_view("curves")
 }
 
-pub view EggSheet(egg: Egg) {
+pub view EggDetails(egg: Egg) {
   <dialog.Sheet side={:right} class="sheet" aria-label="Egg {egg.id}" on.close={spotted.close()}>
     <article class={egg.outcome.name}>
       <header>
@@ -51,7 +51,7 @@ pub view EggSheet(egg: Egg) {
         <Layer><CorridorFill/><CorridorEdges/><Trace egg={egg}/></Layer>
       </Axes>
       <Facts egg={egg}/>
-      if questions.like(egg).all(box => box.holds(egg)) {
+      if gates.like(egg).all(box => box.holds(egg)) {
         <button class="primary" on.click={find_eggs_like(egg)}>
           "See how eggs like this one did"
         </button>

@@ -8,7 +8,7 @@ import ./weighing { curve_through }
 const candling_day = 14
 
 pub fn file() -> Text {
-  records.write(season.make(1).filter(egg => egg.id % 7 == 1).map(as_recorded))
+  records.write(season.made_up().filter(egg => egg.id % 7 == 1).map(as_recorded))
 }
 
 fn as_recorded(egg: Egg) -> Egg {

@@ -1,28 +1,8 @@
-// Ready-made sets of boxes, which show a newcomer what boxes are for.
-import ./corridor { Corridor }
+// The boxes behind "See how eggs like this one did". A gate is a box on a single day.
 import ./egg { Day, Egg }
-import ./gesture { around, between }
+import ./gesture { between }
 import ./scale { top_loss }
 import ./timebox { Timebox, loss_step }
-
-pub table Question | label: Str {
-  too_dry          | "Lost too much"
-  too_wet          | "Lost too little"
-  on_course        | "Stayed on course"
-  went_wrong       | "Dried out later"
-}
-
-pub fn Question.boxes(self, corridor: Corridor) -> List<Timebox> {
-  // A box that went past the last weighings would hold no egg.
-  late = min(38, corridor.weighed_until)
-  too_dry = between(35, late, around(corridor, 35, 35).high, top_loss)
-  match self {
-    :too_dry => [too_dry]
-    :too_wet => [between(35, late, 0, around(corridor, late, late).low)]
-    :on_course => [10, 20, 30, late].map(day => around(corridor, day - 1, day))
-    :went_wrong => [around(corridor, 9, 10), too_dry]
-  }
-}
 
 // A gate lets through every loss on the chart that's within a twentieth of the egg's, and none
 // that's a tenth of a percent beyond that.

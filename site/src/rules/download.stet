@@ -1,4 +1,4 @@
-// Writes eggs as CSV, with a column for each day's loss in percent.
+// The file that "Download CSV" gives, with a column for each day's loss in percent.
 import csv
 import ./egg { Egg, final_day }
 
@@ -7,14 +7,14 @@ const headings: List<Text> = [
 ]
 
 pub fn write(eggs: [Egg]) -> Text {
-  var sheet = csv.Writer.for_people(',')
-  sheet.write_row(headings + List.filled_by(final_day + 1, day => "% lost by day {day}"))
+  var file = csv.Writer.for_people(',')
+  file.write_row(headings + List.filled_by(final_day + 1, day => "% lost by day {day}"))
   for egg in eggs {
-    sheet.write_row(facts(egg) + List.filled_by(final_day + 1, day => loss_on(egg, day)))
+    file.write_row(facts(egg) + List.filled_by(final_day + 1, day => loss_on(egg, day)))
   }
 
   // Without this mark, Excel would garble a name that has an accent.
-  text = sheet.take_text()
+  text = file.take_text()
   if text.size == text.char_count() { text } else { "\u{feff}{text}" }
 }
 
