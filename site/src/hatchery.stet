@@ -2,10 +2,10 @@
 import ./keeping { Loaded }
 import ./rules/corridor { Corridor }
 import ./rules/egg { Egg }
-import ./rules/forecast { Warning }
 import ./rules/roster
 import ./rules/season
 import ./rules/tally { Tally }
+import ./rules/warning { Warning }
 
 // The season is the made-up one unless the farmer has loaded their own.
 var loaded = keeping.recall()
@@ -18,7 +18,7 @@ pub live trays = roster.trays(@eggs)
 pub live tally = Tally.of(@eggs)
 
 pub live warnings: List<Warning> = if @corridor is some(corridor) {
-  forecast.warnings(@eggs, corridor)
+  warning.warnings(@eggs, corridor)
 } else {
   []
 }

@@ -44,3 +44,12 @@ pub fn twenty_of_each(eggs: [Egg]) -> List<Egg> { eggs.flat_map(egg => List.fill
 pub fn corridor_of(eggs: [Egg]) -> Corridor {
   Corridor.find(twenty_of_each(eggs)) else panic("there are chicks")
 }
+
+// A corridor that runs from 0.30% to 0.40% a day.
+pub fn wedge() -> Corridor { corridor_of([steady_egg(30), steady_egg(40)]) }
+
+// An incubating egg on day 17, whose pace changed a week ago.
+pub fn changed_pace(before: Int, since: Int) -> Egg {
+  curve = List.filled_by(18, day => before * min(day, 10) + since * max(day - 10, 0))
+  egg_with(curve, outcome: :incubating)
+}

@@ -1,8 +1,10 @@
 // Tells one egg's course in a sentence or two.
+import ./advice
 import ./corridor { Corridor }
 import ./egg { Egg, final_day }
 import ./ending { carried_loss, has_ending }
-import ./forecast { Warning, trend_days }
+import ./forecast { trend_days }
+import ./warning { Warning, warning_for }
 import ./words
 
 pub fn tell(egg: Egg, corridor: Corridor?) -> Text {
@@ -15,8 +17,8 @@ pub fn tell(egg: Egg, corridor: Corridor?) -> Text {
   outlook = "At {pace} it will have lost "
     + "{words.percent(forecast.expected_loss(egg, final_day))} by day {final_day}."
   known = corridor else return "{outlook} There’s no corridor to judge it by."
-  warning = forecast.warning_for(egg, known) else return "It’s on course. {outlook}"
-  "{leaving(warning)} {outlook} {warning.need().advice}"
+  warning = warning_for(egg, known) else return "It’s on course. {outlook}"
+  "{leaving(warning)} {outlook} {advice.need(warning).advice}"
 }
 
 fn looking_back(egg: Egg, corridor: Corridor?) -> Text {
@@ -41,6 +43,6 @@ fn whole_course(egg: Egg, corridor: Corridor?) -> Text {
 }
 
 fn leaving(warning: Warning) -> Text {
-  if warning.day == warning.egg.age() { return "It’s {warning.side.name} the corridor now." }
+  if warning.is_outside_now() { return "It’s {warning.side.name} the corridor now." }
   "It’s heading {warning.side.name} the corridor, from day {warning.day}."
 }

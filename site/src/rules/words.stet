@@ -2,9 +2,9 @@
 import ./corridor { least_chicks }
 import ./egg { Outcome }
 import ./ending { carried_from }
-import ./forecast { Warning }
 import ./tally { Rate, Tally }
 import ./timebox { Timebox }
+import ./warning { Warning }
 
 type Percent = Decimal(2)
 
@@ -32,7 +32,7 @@ pub fn no_corridor() -> Text {
 // Where an egg leaves the corridor, and when.
 pub fn departure(warning: Warning) -> Text {
   side = if warning.side == :above { "Above" } else { "Below" }
-  if warning.day == warning.egg.age() { "{side} now" } else { "{side} from day {warning.day}" }
+  if warning.is_outside_now() { "{side} now" } else { "{side} from day {warning.day}" }
 }
 
 // A box's edges are on tenths of a percent, so one decimal is exact.

@@ -4,7 +4,7 @@ import ../rules/breakdown { column_count, column_width, least_loss }
 import ../rules/corridor { Corridor, Side }
 import ../rules/egg { Egg, final_day }
 import ../rules/ending { carried_from, carried_loss, has_ending }
-import ../rules/forecast
+import ../rules/replay { replay }
 import ../rules/scale
 import ../rules/tally { Tally, enough_eggs }
 import ../rules/words
@@ -67,7 +67,7 @@ view Endings(corridor: Corridor) {
 }
 
 view Replay(corridor: Corridor) {
-  live replayed = forecast.replay(hatchery.eggs, corridor, replay_day)
+  live replayed = replay(hatchery.eggs, corridor, replay_day)
 
   <h3>"Is a warning worth heeding?"</h3>
   <p class="note">

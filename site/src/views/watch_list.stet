@@ -3,10 +3,12 @@
 import fields
 import extra/data_table { Query, column }
 import ../hatchery
+import ../rules/advice
 import ../rules/corridor { Band, Corridor }
 import ../rules/egg { Egg, final_day }
-import ../rules/forecast { Warning, trend_days }
+import ../rules/forecast { trend_days }
 import ../rules/scale
+import ../rules/warning { Warning }
 import ../rules/words
 import ./egg_details { EggLink }
 
@@ -33,7 +35,7 @@ fn row_for(warning: Warning) -> Row {
     lost: egg.latest_loss(),
     expected: forecast.expected_loss(egg, final_day),
     departure: words.departure(warning),
-    needs: warning.need().label,
+    needs: advice.need(warning).label,
   }
 }
 
