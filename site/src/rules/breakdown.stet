@@ -1,9 +1,8 @@
 // Splits eggs among the rows of the linked charts, so that each egg is in exactly one row.
-import ./egg { Egg, Incubator, PenNumber, Tray, Wait, final_day, most_pens, trays_per_incubator }
-import ./ending { carried_loss, has_ending }
+import ./egg { Egg, Incubator, PenNumber, Tray, Wait, most_pens, trays_per_incubator }
 import ./tally { Tally }
 
-fn split(eggs: [Egg], row_count: Size, row_of: fn(Egg) -> Int) -> List<Tally> {
+pub fn split(eggs: [Egg], row_count: Size, row_of: fn(Egg) -> Int) -> List<Tally> {
   require eggs.all(egg => 0 <= row_of(egg) < row_count)
   claim result.size == row_count and result.sum(tally => tally.set) == eggs.size
   claim every row in 0..row_count {
@@ -61,30 +60,4 @@ pub fn by_tray(eggs: [Egg]) -> List<Tally> {
   }
 
   split(eggs, Incubator.all.size * trays_per_incubator, egg => row_of_tray(egg.tray))
-}
-
-// The columns of final loss run from 6% to 24%, two points at a time.
-pub const least_loss = 600
-pub const column_width = 200
-pub const column_count = 9
-
-// The first and last columns also take whatever is beyond them. An egg with no ending is in none.
-fn column_of(egg: Egg) -> Int {
-  if not has_ending(egg) { return -1 }
-  ((carried_loss(egg, final_day) - least_loss) / column_width).clamp(0, column_count - 1)
-}
-
-spec fn is_in_column(loss: Int, column: Int) -> Bool {
-  (column == 0 or loss >= 600 + 200 * column) and (column == 8 or loss < 800 + 200 * column)
-}
-
-pub fn by_final_loss(eggs: [Egg]) -> List<Tally> {
-  claim result.sum(tally => tally.set) == eggs.count(has_ending)
-  claim every column in 0..9 {
-    result[column] == Tally.of(
-      eggs.filter(has_ending).filter(egg => is_in_column(carried_loss(egg, final_day), column))
-    )
-  }
-
-  split(eggs.filter(has_ending), column_count, column_of)
 }

@@ -12,8 +12,3 @@ test "each egg is counted in its own pen, wait, incubator and tray" {
   expect by_incubator(eggs).map(tally => tally.set) == [1, 0, 0, 0, 0, 2]
   expect by_tray(eggs).map(tally => "{tally.set}").join("") == "1" + "0".repeat(59) + "100000000001"
 }
-
-test "the columns of final loss take carried eggs, and losses beyond either end" {
-  eggs = [steady_egg(35, age: 35), steady_egg(35, age: 34), steady_egg(75), steady_egg(5)]
-  expect by_final_loss(eggs).map(tally => tally.set) == [1, 0, 0, 0, 1, 0, 0, 0, 1]
-}

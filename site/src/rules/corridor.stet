@@ -74,6 +74,12 @@ pub fn Corridor.find(eggs: [Egg]) -> Corridor? {
 
 pub fn Corridor.on(self, day: Day) -> Band { @bands[day] }
 
+pub fn Corridor.ending_of(self, egg: Egg) -> Side {
+  require has_ending(egg)
+
+  @on(final_day).side_of(carried_loss(egg, final_day))
+}
+
 // The finished eggs that ended on this side of the corridor.
 pub fn Corridor.ended(self, side: Side, eggs: [Egg]) -> List<Egg> {
   spec last = @bands[final_day]
@@ -85,6 +91,5 @@ pub fn Corridor.ended(self, side: Side, eggs: [Egg]) -> List<Egg> {
     }
   )
 
-  band = @on(final_day)
-  eggs.filter(egg => has_ending(egg) and band.side_of(carried_loss(egg, final_day)) == side)
+  eggs.filter(egg => has_ending(egg) and @ending_of(egg) == side)
 }

@@ -1,6 +1,6 @@
 // Where a finished egg stood at day 40, for the corridor and its panel. Everywhere else, a curve
 // stops at its last weighing.
-import ./egg { Day, Egg }
+import ./egg { Day, Egg, final_day }
 import ./forecast { expected_loss }
 
 // A finished egg that was last weighed before this day stopped too soon to be carried on.
@@ -17,6 +17,10 @@ pub fn carried_loss(egg: Egg, day: Day) -> Int {
   claim result == if day < egg.curve.size { egg.curve[day] } else { expected_loss(egg, day) }
 
   if day <= egg.age() { egg.curve[day] } else { expected_loss(egg, day) }
+}
+
+pub fn count_carried(eggs: [Egg]) -> Size {
+  eggs.count(egg => has_ending(egg) and egg.age() < final_day)
 }
 
 pub fn count_stopped_too_soon(eggs: [Egg]) -> Size {

@@ -14,5 +14,5 @@ test "one that stopped on day 34 stopped too soon, unless it's incubating" {
   })
 
   expect eggs.map(has_ending) == [false, false, true, false, true, false]
-  expect count_stopped_too_soon(eggs) == 1
+  expect count_stopped_too_soon(eggs) == 1 and count_carried(eggs) == 1
 }

@@ -27,7 +27,6 @@ fn looking_back(egg: Egg, corridor: Corridor?) -> Text {
   "{course} It was never fertile, so it doesn’t count against its incubator."
 }
 
-// This puts an egg on the same side as the corridor's panel does.
 fn whole_course(egg: Egg, corridor: Corridor?) -> Text {
   lost = words.percent(egg.latest_loss())
   stopped = "It was last weighed on day {egg.age()}, when it had lost {lost}."
@@ -37,7 +36,7 @@ fn whole_course(egg: Egg, corridor: Corridor?) -> Text {
 
   known = corridor else return stopped
   final_loss = carried_loss(egg, final_day)
-  ended = "ended {known.on(final_day).side_of(final_loss).name} the corridor"
+  ended = "ended {known.ending_of(egg).name} the corridor"
   if egg.age() == final_day { return "It lost {lost}, and {ended}." }
   "{stopped} Carried on to day {final_day}, that’s {words.percent(final_loss)}, so it {ended}."
 }

@@ -1,11 +1,10 @@
 // What the whole season says about the corridor, and about the warnings that come from it.
 import ../hatchery
-import ../rules/breakdown { column_count, column_width, least_loss }
 import ../rules/corridor { Corridor, Side }
 import ../rules/egg { Egg, final_day }
-import ../rules/ending { carried_from, carried_loss, has_ending }
+import ../rules/ending { carried_from }
+import ../rules/loss_columns { place_of }
 import ../rules/replay { replay }
-import ../rules/scale
 import ../rules/tally { Tally, enough_eggs }
 import ../rules/words
 
@@ -41,7 +40,7 @@ pub view CorridorPanel() {
 }
 
 view Stopped() {
-  live carried = hatchery.eggs.count(egg => has_ending(egg) and egg.age() < final_day)
+  live carried = ending.count_carried(hatchery.eggs)
   live too_soon = ending.count_stopped_too_soon(hatchery.eggs)
 
   if @carried > 0 {
@@ -81,28 +80,8 @@ view Replay(corridor: Corridor) {
   </dl>
 }
 
-const most_loss = least_loss + column_width * column_count
-
-// The shading stops at the ends of the columns, though the corridor may not.
-fn place_of(loss: Int) -> F64 {
-  scale.length(loss.clamp(least_loss, most_loss) - least_loss, most_loss - least_loss)
-}
-
-// The first and last columns say so when they've taken a loss that's beyond them.
-fn column_label(column: Int, losses: [Int]) -> Text {
-  from = (least_loss + column * column_width) / 100
-  to = from + column_width / 100
-  if column == 0 and losses.any(loss => loss < least_loss) { return "Under {to}%" }
-  if column == column_count - 1 and losses.any(loss => loss > most_loss) {
-    return "{from}% or more"
-  }
-
-  "{from}–{to}%"
-}
-
 view RateColumns() {
-  live tallies = breakdown.by_final_loss(hatchery.eggs)
-  live losses = hatchery.eggs.filter(has_ending).map(egg => carried_loss(egg, final_day))
+  live columns = loss_columns.columns_of(hatchery.eggs)
 
   <div class="rate-columns">
     if hatchery.corridor?.on(final_day) is some(last_band) {
@@ -112,10 +91,10 @@ view RateColumns() {
         style.right="{100.0 - place_of(last_band.high)}%"
       ></div>
     }
-    for i, tally in @tallies key i {
-      from = (least_loss + i * column_width) / 100
+    for i, column in @columns key i {
+      tally = column.tally
       rate = tally.hatch_rate()
-      tip = "{column_label(i, @losses)}: {tally.hatched} of {tally.fertile()} hatched"
+      tip = "{column.range}: {tally.hatched} of {tally.fertile()} hatched"
       <div
         class="column"
         class.shaky={tally.fertile() < enough_eggs}
@@ -126,9 +105,7 @@ view RateColumns() {
       >
         <b>{words.rate(rate)}</b>
         <span style.height="{rate?.percent() else 0}%"></span>
-        <small>
-          if i == 0 and @losses.any(loss => loss < least_loss) { "≤" } "{from}%"
-        </small>
+        <small>{column.label}</small>
       </div>
     }
   </div>
