@@ -2,6 +2,7 @@
 // that long notes take no room, and every cell is checked again when they're read back.
 import json { Json }
 import ./rules/egg { Egg }
+import ./rules/record_writing
 import ./rules/records
 
 pub const key = "records"
@@ -14,7 +15,7 @@ Kept is Json { is_saved = true }
 
 // Gives false if the browser won't keep them.
 pub fn keep(loaded: Loaded) -> Bool {
-  kept = Kept { file_name: loaded.file_name, csv: records.write(loaded.eggs) }
+  kept = Kept { file_name: loaded.file_name, csv: record_writing.write(loaded.eggs) }
   if Storage.set(:local, key, json.encode(kept)) { return true }
 
   // Older records mustn't come back after a reload, and pass for these.

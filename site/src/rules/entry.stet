@@ -2,23 +2,9 @@
 import ./egg {
   Day, Egg, Grams, Incubator, Outcome, Pen, PenNumber, Shelf, Tray, Weights, final_day,
 }
+import ./fact { Fact, day_heading }
 import ./grid { Fault }
 import ./weighing { curve_through, never_exceeds_first, passes_through }
-
-// The columns that every file has. `rule` is both the page's explanation and part of a fault.
-pub table Fact | heading: Str  | rule: Str {
-  egg          | "Egg"         | "a whole number from 1 to 999999"
-  outcome      | "Outcome"     | "Hatched, Died late, Died early, Infertile, Incubating or blank"
-  pen          | "Pen"         | "a whole number from 1 to 30"
-  hen          | "Hen"         | "a name"
-  cock         | "Cock"        | "a name"
-  stored       | "Days stored" | "a whole number from 0 to 60"
-  week         | "Week set"    | "a whole number from 1 to 53"
-  tray         | "Tray"        | "a tray from A1 to F12"
-  first_weight | "Day 0"       | "a whole number of grams from 500 to 3000"
-}
-
-pub fn day_heading(day: Int) -> Text { "Day {day}" }
 
 // A row's cells, in the order of `Fact.all` and of days 1 to 40. One that's absent is blank.
 pub data Entry { row: Int, facts: List<Text>, days: List<Text> }

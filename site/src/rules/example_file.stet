@@ -1,6 +1,6 @@
 // The example file: some of the made-up eggs, as a real hatchery would have recorded them.
 import ./egg { Egg, Weights, final_day }
-import ./records
+import ./record_writing
 import ./season
 import ./weighing { curve_through }
 
@@ -8,7 +8,7 @@ import ./weighing { curve_through }
 const candling_day = 14
 
 pub fn file() -> Text {
-  records.write(season.made_up().filter(egg => egg.id % 7 == 1).map(as_recorded))
+  record_writing.write(season.made_up().filter(egg => egg.id % 7 == 1).map(as_recorded))
 }
 
 fn as_recorded(egg: Egg) -> Egg {

@@ -1,9 +1,8 @@
 // Reads a hatchery's own records, which load whole or not at all.
-import csv
 import ./egg { Egg, final_day }
-import ./entry { Entry, Fact, day_heading, is_egg_of, is_good }
+import ./entry { Entry, is_egg_of, is_good }
+import ./fact { Fact, day_heading }
 import ./grid { Fault, Row }
-import ./download
 
 pub const most_eggs = 5000
 const listed_faults = 20
@@ -19,7 +18,8 @@ pub fn read(text: Str) -> Records {
   Records { eggs: eggs_under(rows[0], rows[1..]), ignored: unknown_columns(rows[0], rows[1..]) }
 }
 
-// Reads what `write` wrote. That has no stray quote marks, however much a name may look like a row.
+// Reads a file that the page wrote. That has no stray quote marks, however much a name may look
+// like a row.
 pub fn read_back(text: Str) -> List<Egg> {
   var rows = rows_in(text)
   for edit row in rows { row.runaways.clear() }
@@ -279,22 +279,4 @@ fn refusal(headings: Row, faults: [Fault]) -> Refusal {
   placed.sort_by(((row, column, _)) => (row, column))
   listed = min(placed.size, listed_faults)
   Refusal { faults: placed[..listed].map(it => it.2), unlisted: placed.size - listed }
-}
-
-// Writes a file that `read_back` gives the same eggs from, with a column for each day that's used.
-pub fn write(eggs: [Egg]) -> Text {
-  days = List
-    .filled_by(final_day, i => i + 1)
-    .filter(day => eggs.any(egg => weight_cell(egg, day) != ""))
-  var file = csv.Writer.for_programs(',')
-  file.write_row(Fact.all.map(fact => Text(fact.heading)) + days.map(day_heading))
-  for egg in eggs {
-    file.write_row(download.facts(egg) + days.map(day => weight_cell(egg, day)))
-  }
-
-  file.take_text()
-}
-
-fn weight_cell(egg: Egg, day: Int) -> Text {
-  if egg.weights.get(day) is some(some(grams)) { "{grams}" } else { "" }
 }

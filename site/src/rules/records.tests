@@ -3,6 +3,7 @@ import ./files {
   EggRow, egg_row, file_of, large_file, one_egg, the_nine, the_twenty, three_slips, with_notes,
   with_typed_weights,
 }
+import ./record_writing { write }
 import ./samples { weighed }
 
 fn faults(text: Str) -> List<Text> {

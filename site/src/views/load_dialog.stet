@@ -4,8 +4,8 @@ import icons { Icon }
 import uploads
 import widgets/dialog
 import ../loading { Failure }
-import ../rules/entry { Fact }
 import ../rules/example_file
+import ../rules/fact { Fact }
 import ../rules/records { most_eggs }
 
 pub view LoadDialog() {
