@@ -2,9 +2,17 @@
 import csv
 import unicode
 
-// `number` is the one beside the row in a spreadsheet. The cells have no spaces around them.
-// `runaways` are the columns whose cells may have swallowed the rows below.
-pub data Row { number: Int, cells: List<Text>, runaways: List<Size> }
+// `number` is the one beside the row in a spreadsheet. The cells still have any spaces around them.
+pub data Row { number: Int, cells: List<Text> }
+
+// A cell without its spaces. Some spreadsheets leave off the blank cells at the end of a row.
+pub fn Row.text_at(self, position: Size?) -> Text {
+  if position is some(at) and at < @cells.size { unicode.trim(@cells[at]) } else { "" }
+}
+
+pub fn Row.texts(self) -> List<Text> { List.filled_by(@cells.size, at => @text_at(at)) }
+
+pub data Grid { headings: Row, rows: List<Row>, separator: csv.Separator }
 
 // `heading` is empty if the fault isn't in any one column.
 pub data Fault { row: Int, heading: Text = "", problem: Text }
@@ -29,18 +37,19 @@ pub fn text_of(bytes: [u8]) -> Text? {
   text
 }
 
-fn count_of(separator: csv.Separator, text: Str) -> Size {
+pub fn count_of(separator: csv.Separator, text: Str) -> Size {
   text.bytes.count(byte => byte == separator)
 }
 
-// All that's between two stray quote marks becomes one cell. `cell` mustn't have been trimmed,
-// since that line break, or some of those tabs, may be at either end of it.
-fn could_hold_a_row(cell: Str, separator: csv.Separator, heading_count: Size) -> Bool {
-  (cell.has('\n') or cell.has('\r')) and count_of(separator, cell) >= heading_count - 1
-}
-
 // Leaves out blank rows. The first of the rest has the headings, which should include `wanted`.
-pub fn rows_of(text: Str, wanted: [Str]) -> List<Row> { split(text, separator_of(text, wanted)) }
+// There's no grid if every row is blank.
+pub fn Grid.read(text: Str, wanted: [Str]) -> Grid? {
+  separator = separator_of(text, wanted)
+  var rows = split(text, separator)
+  if rows.is_empty() { return none }
+  headings = rows.remove(0)
+  Grid { headings, rows, separator }
+}
 
 // Where decimals have commas, a spreadsheet puts semicolons between cells.
 const separators: List<csv.Separator> = [',', ';', '\t', '|']
@@ -57,8 +66,8 @@ fn count_found(text: Str, separator: csv.Separator, wanted: [Str]) -> Size {
   // Even its first row costs a pass over the whole text, to repair it.
   if not text.has(separator) { return 0 }
   top = split(text, separator, most_rows: 1) catch _ { return 0 }
-  headings = top.first() else return 0
-  wanted.count(name => headings.cells.any(cell => cell.equals_no_case_ascii(name)))
+  headings = (top.first() else return 0).texts()
+  wanted.count(name => headings.any(cell => cell.equals_no_case_ascii(name)))
 }
 
 fn split(text: Str, separator: csv.Separator, most_rows: Int = Int.max_value()) -> List<Row> {
@@ -71,15 +80,8 @@ fn split(text: Str, separator: csv.Separator, most_rows: Int = Int.max_value()) 
     }
 
     if not has_row { break }
-    cells = reader.row.map(cell => Text(unicode.trim(cell)))
-    if cells.all(cell => cell.is_empty()) { continue }
-    heading_count = if rows.is_empty() { cells.size } else { rows[0].cells.size }
-    var runaways = List<Size>()
-    for column, cell in reader.row {
-      if could_hold_a_row(cell, separator, heading_count) { runaways.push(column) }
-    }
-
-    rows.push(Row { number: reader.row_number, cells, runaways })
+    if reader.row.all(cell => unicode.trim(cell).is_empty()) { continue }
+    rows.push(Row { number: reader.row_number, cells: reader.row.map(cell => Text(cell)) })
   }
 
   rows

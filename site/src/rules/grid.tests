@@ -1,5 +1,6 @@
 fn shown(text: Str) -> List<Text> {
-  rows_of(text, ["Egg"]).map(row => "{row.number}: {row.cells.join("|")}")
+  found = Grid.read(text, ["Egg"]) else return []
+  ([found.headings] + found.rows).map(row => "{row.number}: {row.texts().join("|")}")
 }
 
 test "rows have a spreadsheet's numbers, whatever their line ends and separator" {
@@ -14,7 +15,10 @@ test "quotes hold commas, and a note's punctuation isn't taken for the separator
 }
 
 test "a quote that's never closed is a fault in its own row" {
-  expect rows_of("Egg,Notes\n1,\"two\nlines\"\n2,\"open\n3,x\n", ["Egg"]) fails Fault { row: 3, .. }
+  expect Grid.read("Egg,Notes\n1,\"two\nlines\"\n2,\"open\n3,x\n", ["Egg"]) fails Fault {
+    row: 3,
+    ..,
+  }
 }
 
 test "a file is read as UTF-8, or else as Windows-1252, and a workbook isn't read" {

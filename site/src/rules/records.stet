@@ -2,7 +2,8 @@
 import ./egg { Egg, final_day }
 import ./entry { Entry, is_egg_of, is_good }
 import ./fact { Fact, day_heading }
-import ./grid { Fault, Row }
+import ./grid { Fault, Grid, Row }
+import ./stray_quotes { Runaway }
 
 pub const most_eggs = 5000
 const listed_faults = 20
@@ -14,28 +15,19 @@ pub data Records { eggs: List<Egg>, ignored: List<Text> }
 pub data Refusal { faults: List<Fault>, unlisted: Size = 0 }
 
 pub fn read(text: Str) -> Records {
-  rows = rows_in(text)
-  Records { eggs: eggs_under(rows[0], rows[1..]), ignored: unknown_columns(rows[0], rows[1..]) }
+  file = grid_of(text)
+  Records { eggs: eggs_under(file, stray_quotes.runaways_in(file)), ignored: unknown_columns(file) }
 }
 
-// Reads a file that the page wrote. That has no stray quote marks, however much a name may look
-// like a row.
-pub fn read_back(text: Str) -> List<Egg> {
-  var rows = rows_in(text)
-  for edit row in rows { row.runaways.clear() }
-  eggs_under(rows[0], rows[1..])
-}
+// Reads a file that the page wrote. That has no runaways, however much a name may look like a row.
+pub fn read_back(text: Str) -> List<Egg> { eggs_under(grid_of(text), []) }
 
-fn rows_in(text: Str) -> List<Row> {
-  rows = grid.rows_of(text, Fact.all.map(fact => fact.heading)) catch fault {
+fn grid_of(text: Str) -> Grid {
+  file = Grid.read(text, Fact.all.map(fact => fact.heading)) catch fault {
     fail Refusal { faults: [fault] }
   }
 
-  if rows.is_empty() {
-    fail Refusal { faults: [Fault { row: 1, problem: "The file is empty." }] }
-  }
-
-  rows
+  file else fail Refusal { faults: [Fault { row: 1, problem: "The file is empty." }] }
 }
 
 spec fn has_each_egg_once(entries: [Entry]) -> Bool {
@@ -56,27 +48,25 @@ spec fn has_one_name_to_a_pen(entries: [Entry], parent: Fact) -> Bool {
   }
 }
 
-fn eggs_under(headings: Row, rows: [Row]) -> List<Egg> {
-  spec given = entries_under(headings, rows)
+fn eggs_under(file: Grid, runaways: [Runaway]) -> List<Egg> {
+  spec given = entries_under(file.headings, file.rows)
 
   // Every row becomes exactly one egg, or none does.
   claim if succeeds {
-    result.size == rows.size and every i, egg in result { is_egg_of(egg, given[i]) }
+    result.size == file.rows.size and every i, egg in result { is_egg_of(egg, given[i]) }
   }
 
   // Every cell of a file that loads is under a heading, so none has been pushed along its row.
   claim if succeeds {
-    every row in rows { row.cells.size <= headings.cells.size }
+    every row in file.rows { row.cells.size <= file.headings.cells.size }
   }
 
   // A file is refused only if it breaks a rule.
   claim succeeds
-    == (heading_faults(headings).is_empty()
-      and 1 <= rows.size <= 5000
-      and headings.runaways.is_empty()
-      and (every row in rows {
-        row.cells.size <= headings.cells.size and row.runaways.is_empty()
-      })
+    == (heading_faults(file.headings).is_empty()
+      and 1 <= file.rows.size <= 5000
+      and runaways.is_empty()
+      and (every row in file.rows { row.cells.size <= file.headings.cells.size })
       and (every entry in given { is_good(entry) })
       and has_each_egg_once(given)
       and has_one_name_to_a_pen(given, :hen)
@@ -91,13 +81,13 @@ fn eggs_under(headings: Row, rows: [Row]) -> List<Egg> {
     }
   }
 
-  entries = entries_under(headings, rows)
-  faults = heading_faults(headings)
-    + runaway_faults(headings, headings)
-    + rows.flat_map(row => runaway_faults(headings, row))
-    + shape_faults(headings, rows)
+  entries = entries_under(file.headings, file.rows)
+  names = stray_quotes.headings_as_typed(file)
+  faults = heading_faults(file.headings)
+    + runaway_faults(names, runaways)
+    + shape_faults(file.headings, file.rows)
     + cell_faults(entries)
-  if not faults.is_empty() { fail refusal(headings, faults) }
+  if not faults.is_empty() { fail refusal(file.headings, names, faults) }
   entries.map(entry => entry.egg())
 }
 
@@ -106,12 +96,7 @@ fn known_headings() -> List<Text> {
 }
 
 fn column_of(headings: Row, heading: Str) -> Size? {
-  headings.cells.find_where(cell => cell.equals_no_case_ascii(heading))
-}
-
-// Some spreadsheets leave off the blank cells at the end of a row.
-fn cell_in(row: Row, column: Size?) -> Text {
-  if column is some(at) and at < row.cells.size { row.cells[at] } else { "" }
+  headings.texts().find_where(cell => cell.equals_no_case_ascii(heading))
 }
 
 fn entries_under(headings: Row, rows: [Row]) -> List<Entry> {
@@ -119,25 +104,27 @@ fn entries_under(headings: Row, rows: [Row]) -> List<Entry> {
   days = List.filled_by(final_day, i => column_of(headings, day_heading(i + 1)))
   rows.map(row => Entry {
     row: row.number,
-    facts: facts.map(column => cell_in(row, column)),
-    days: days.map(column => cell_in(row, column)),
+    facts: facts.map(column => row.text_at(column)),
+    days: days.map(column => row.text_at(column)),
   })
 }
 
-// A heading that has swallowed some rows goes by its first line.
-fn column_name(headings: Row, column: Size) -> Text {
-  heading = cell_in(headings, column)
-  if heading.is_empty() { return "column {column + 1} (no heading)" }
-  if headings.runaways.has(column) { Text(heading.cut('\n').0.cut('\r').0) } else { heading }
+fn column_name(names: [Text], column: Size) -> Text {
+  if names.get(column) is some(name) and name != "" {
+    name
+  } else {
+    "column {column + 1} (no heading)"
+  }
 }
 
 // A column with neither a heading nor anything in it is only a spreadsheet's padding.
-fn unknown_columns(headings: Row, rows: [Row]) -> List<Text> {
+fn unknown_columns(file: Grid) -> List<Text> {
+  (headings, rows) = (file.headings.texts(), file.rows)
   known = known_headings()
   var names = List<Text>()
-  for column, heading in headings.cells {
+  for column, heading in headings {
     if heading.is_empty() {
-      if rows.any(row => cell_in(row, column) != "") { names.push(column_name(headings, column)) }
+      if rows.any(row => row.text_at(column) != "") { names.push(column_name(headings, column)) }
     } else if not known.any(name => name.equals_no_case_ascii(heading)) and not names.has(heading) {
       names.push(heading)
     }
@@ -149,7 +136,7 @@ fn unknown_columns(headings: Row, rows: [Row]) -> List<Text> {
 fn heading_faults(headings: Row) -> List<Fault> {
   var faults = List<Fault>()
   for heading in known_headings() {
-    times = headings.cells.count(cell => cell.equals_no_case_ascii(heading))
+    times = headings.texts().count(cell => cell.equals_no_case_ascii(heading))
     if times > 1 {
       faults.push(Fault { row: headings.number, heading, problem: "This column is repeated." })
     } else if times == 0 and Fact.all.any(fact => fact.heading == heading) {
@@ -160,10 +147,10 @@ fn heading_faults(headings: Row) -> List<Fault> {
   faults
 }
 
-fn runaway_faults(headings: Row, row: Row) -> List<Fault> {
-  row.runaways.map(column => Fault {
-    row: row.number,
-    heading: column_name(headings, column),
+fn runaway_faults(names: [Text], runaways: [Runaway]) -> List<Fault> {
+  runaways.map(runaway => Fault {
+    row: runaway.row,
+    heading: column_name(names, runaway.position),
     problem: "A stray quote mark may have swallowed the rows below.",
   })
 }
@@ -266,9 +253,9 @@ fn other_names(entries: [Entry], parent: Fact) -> List<Fault> {
 }
 
 // Puts the faults in the spreadsheet's order. A missing column is listed once, and not in each row.
-fn refusal(headings: Row, faults: [Fault]) -> Refusal {
+fn refusal(headings: Row, names: [Text], faults: [Fault]) -> Refusal {
   var columns = Map.of(known_headings(), heading => (heading, column_of(headings, heading)))
-  for column in reverse 0..headings.cells.size { columns[column_name(headings, column)] = column }
+  for column in reverse 0..headings.cells.size { columns[column_name(names, column)] = column }
   var placed = List<(Int, Int, Fault)>()
   for fault in faults {
     column = columns.get(fault.heading) else some(0)
