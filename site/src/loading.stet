@@ -4,8 +4,9 @@ import ./address
 import ./board
 import ./hatchery
 import ./keeping { Loaded }
-import ./rules/records { Refusal }
+import ./rules/fault { Refusal }
 import ./rules/grid
+import ./rules/records
 import ./spotted
 import ./views/brush
 import ./views/selected_list

@@ -1,14 +1,24 @@
 // One egg's row in a hatchery's records: what each cell may hold, and the egg that they make.
+import ./columns { Column, Columns, has_every_fact }
 import ./egg {
   Day, Egg, Grams, Incubator, Outcome, Pen, PenNumber, Shelf, Tray, Weights, final_day,
 }
-import ./fact { Fact, day_heading }
-import ./grid { Fault }
+import ./fact { Fact }
+import ./fault { Fault }
+import ./grid { Row }
 import ./weighing { curve_through, never_exceeds_first, passes_through }
 
 // A row's cells, in the order of `Fact.all` and of days 1 to 40. One that's absent is blank.
 pub data Entry { row: Int, facts: List<Text>, days: List<Text> }
   where facts.size == Fact.all.size and days.size == final_day
+
+pub fn Entry.of(row: Row, columns: Columns) -> Entry {
+  Entry {
+    row: row.number,
+    facts: columns.facts.map(column => row.text_at(column.position)),
+    days: columns.days.map(column => row.text_at(column.position)),
+  }
+}
 
 pub fn Entry.cell(self, fact: Fact) -> Str { @facts[Int(fact)] }
 
@@ -59,10 +69,10 @@ fn Entry.later_range(self) -> (Grams, Grams) {
   (first.ceil_div(2), first)
 }
 
-fn Entry.fault(self, heading: Str, cell: Str, rule: Str) -> Fault {
+fn Entry.fault(self, column: Column, cell: Str, rule: Str) -> Fault {
   start = cell.first_bytes(40)
   found = if cell.is_empty() { "blank" } else if start == cell { "“{cell}”" } else { "“{start}…”" }
-  Fault { row: @row, heading, problem: "It’s {found}, but should be {rule}." }
+  Fault { row: @row, column, problem: "It’s {found}, but should be {rule}." }
 }
 
 spec fn is_number(cell: Str, least: Int, most: Int) -> Bool {
@@ -111,14 +121,18 @@ spec fn is_weight_in(cell: Str, weights: [Grams?], day: Int) -> Bool {
   }
 }
 
-pub fn Entry.faults(self) -> List<Fault> {
-  claim result.is_empty() == is_good(self)
+pub fn Entry.faults(self, columns: Columns) -> List<Fault> {
+  claim if is_good(self) { result.is_empty() }
+  claim if result.is_empty() and has_every_fact(columns) { is_good(self) }
 
-  bad_facts = Fact.all.filter(fact => not @has_good(fact))
-  bad_facts.map(fact => @fault(fact.heading, @cell(fact), fact.rule)) + @weight_faults()
+  // A missing column is one fault in the headings, and not another in each row.
+  bad_facts =
+    Fact.all.filter(fact => columns.holding(fact).listed_at is not none and not @has_good(fact))
+  bad_facts.map(fact => @fault(columns.holding(fact), @cell(fact), fact.rule))
+    + @weight_faults(columns)
 }
 
-fn Entry.weight_faults(self) -> List<Fault> {
+fn Entry.weight_faults(self, columns: Columns) -> List<Fault> {
   (least, most) = @later_range()
   var faults = List<Fault>()
   for at, cell in @days {
@@ -127,7 +141,7 @@ fn Entry.weight_faults(self) -> List<Fault> {
 
     if cell.is_empty() or whole(cell, least, most) is not none { continue }
     rule = "blank, or whole grams from {least} to {most} (half of Day 0’s weight to all of it)"
-    faults.push(@fault(day_heading(at + 1), cell, rule))
+    faults.push(@fault(columns.days[at], cell, rule))
   }
 
   faults

@@ -14,12 +14,7 @@ pub fn Row.texts(self) -> List<Text> { List.filled_by(@cells.size, at => @text_a
 
 pub data Grid { headings: Row, rows: List<Row>, separator: csv.Separator }
 
-// `heading` is empty if the fault isn't in any one column.
-pub data Fault { row: Int, heading: Text = "", problem: Text }
-
-pub fn Fault.place(self) -> Text {
-  if @heading.is_empty() { "Row {@row}" } else { "Row {@row}, {@heading}" }
-}
+pub data NotCsv { row: Int, reason: Text }
 
 // What Windows-1252 has for the bytes 0x80 to 0x9f. Its others are the same as Latin-1's.
 const windows_signs = "€\u{81}‚ƒ„…†‡ˆ‰Š‹Œ\u{8d}Ž\u{8f}\u{90}‘’“”•–—˜™š›œ\u{9d}žŸ"
@@ -76,7 +71,7 @@ fn split(text: Str, separator: csv.Separator, most_rows: Int = Int.max_value()) 
   var reader = csv.reader(strict, separator), rows = List<Row>()
   while rows.size < most_rows {
     has_row = reader.next() catch error {
-      fail Fault { row: reader.row_number, problem: "It isn’t CSV: {error.kind.message()}." }
+      fail NotCsv { row: reader.row_number, reason: "{error.kind.message()}" }
     }
 
     if not has_row { break }

@@ -15,7 +15,7 @@ test "quotes hold commas, and a note's punctuation isn't taken for the separator
 }
 
 test "a quote that's never closed is a fault in its own row" {
-  expect Grid.read("Egg,Notes\n1,\"two\nlines\"\n2,\"open\n3,x\n", ["Egg"]) fails Fault {
+  expect Grid.read("Egg,Notes\n1,\"two\nlines\"\n2,\"open\n3,x\n", ["Egg"]) fails NotCsv {
     row: 3,
     ..,
   }

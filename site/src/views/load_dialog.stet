@@ -4,9 +4,9 @@ import icons { Icon }
 import uploads
 import widgets/dialog
 import ../loading { Failure }
+import ../rules/checks { most_eggs }
 import ../rules/example_file
 import ../rules/fact { Fact }
-import ../rules/records { most_eggs }
 
 pub view LoadDialog() {
   <dialog.Dialog class="load" aria-label="Your own records" on.close={loading.close()}>
