@@ -11,13 +11,13 @@ import ./spotted
 import ./views/brush
 import ./views/curves { CurvesPanel }
 import ./views/egg_details { EggDetails }
-import ./views/filters
 import ./views/findings { CorridorPanel }
 import ./views/lists { EggList, Lists }
 import ./views/load_dialog { LoadDialog }
 import ./views/marks { FigureKey }
 import ./views/outcomes { OutcomesPanel }
 import ./views/pens { PensPanel }
+import ./views/remove_button
 import ./views/storage_time { StoragePanel }
 import ./views/trays { TraysPanel }
 
@@ -45,9 +45,10 @@ view Page() {
     Window.scroll_to("lists")
   }
 
+  // The second half of a double click on a Remove button can land anywhere, so it's caught here.
   <main
     on.keydown={if @listener.press(event, commands) is some(shortcut) { run(shortcut) }}
-    on.mousedown={filters.ignore_press_after_remove(event)}
+    on.mousedown={remove_button.ignore_rest_of_double_click(event)}
   >
     <header class="masthead">
       <img src="/egg.svg" alt="" width="40" height="40"/>

@@ -11,7 +11,7 @@ import ../rules/words
 import ../spotted
 
 // A press that moves fewer pixels than this is a click, and changes no box.
-const drag_threshold = 4.0
+const mouse_drag_threshold = 4.0
 
 // A finger or a pen slips as it taps, and Chromium still calls that a tap at 15 pixels.
 const touch_drag_threshold = 16.0
@@ -19,7 +19,8 @@ const touch_drag_threshold = 16.0
 // How many pixels from a curve the pointer can be, and still be on it.
 const curve_reach = 8.0
 
-data Press {
+// A pointer that's down. `index` is that of the box that it would change.
+data Hold {
   pointer: Int,
   index: Size,
   began_with: Selection,
@@ -31,14 +32,17 @@ data Press {
   is_drag: Bool,
 }
 
-var press: Press? = none
+// The stages of a press, in order.
+type Press =
+  | idle
+  // A box or a handle hears the press just before the surface does.
+  | gripped(index: Size, grip: Grip)
+  | held(Hold)
+  // It was let go on an egg, which opens when the click comes. A tap's click goes to whatever is
+  // under the finger by then, so it would press a button in an egg that had opened sooner.
+  | released_on(egg_id: Int)
 
-// A box or a handle hears a press just before the surface does, and leaves word here.
-var touched: (Size, Grip)? = none
-
-// The egg that the last press was on, which opens when that press's click comes. A tap's click goes
-// to whatever is under the finger by then, so it would press a button in a record that was open.
-var pressed_egg: Int? = none
+var press = Press.idle
 
 fn point_of(event: PointerEvent) -> Point { Point.at(event.x, event.y, event.width, event.height) }
 
@@ -51,16 +55,28 @@ fn misses_every_box(event: PointerEvent) -> Bool {
   document.element_from_point(event.client_x, event.client_y)?.id == "brush"
 }
 
-fn touch(index: Size, grip: Grip) {
-  if @touched is none { @touched = (index, grip) }
+fn hold_of(event: PointerEvent) -> Hold? {
+  if @press is :held(hold) and hold.pointer == event.id { hold } else { none }
+}
+
+// A second finger is ignored while the first is down.
+fn can_begin(event: PointerEvent) -> Bool {
+  event.button == 0 and (@press is not :held(_) or hold_of(event) is not none)
+}
+
+// A handle hears the press before its box does, and keeps it.
+fn take_grip(event: PointerEvent, index: Size, grip: Grip) {
+  if can_begin(event) and @press is not :gripped(_, _) { @press = :gripped(index, grip) }
 }
 
 fn begin(event: PointerEvent) {
-  (index, grip) = @touched.take() else (board.boxes.size, Grip.new_box)
+  if not can_begin(event) { return }
+  (index, grip) = match @press {
+    :gripped(own_index, own_grip) => (own_index, own_grip)
+    else => (board.boxes.size, Grip.new_box)
+  }
 
-  // A second finger is ignored while the first is down.
-  if event.button != 0 or (@press is some(press) and press.pointer != event.id) { return }
-  @press = Press {
+  @press = :held(Hold {
     pointer: event.id,
     index,
     began_with: board.chosen,
@@ -70,43 +86,51 @@ fn begin(event: PointerEvent) {
     from: point_of(event),
     is_on_curves: grip == :new_box or (event.touch and misses_every_box(event)),
     is_drag: false,
-  }
+  })
 }
 
 fn follow(event: PointerEvent) {
   here = point_of(event)
-  held = @press
-    else return spotted.hover(if event.target_is_self { egg_at(here, event.height) } else { none })
-  if held.pointer != event.id { return }
+  if @press is not :held(_) {
+    return spotted.hover(if event.target_is_self { egg_at(here, event.height) } else { none })
+  }
+
+  hold = hold_of(event) else return
 
   // A key or another pointer has changed the selection, so the grip may be on a box that's gone.
-  if board.chosen != held.began_with { return cancel() }
-  distance = max((event.x - held.x).abs(), (event.y - held.y).abs())
-  threshold = if event.touch or event.pen { touch_drag_threshold } else { drag_threshold }
-  if not held.is_drag and distance < threshold { return }
-  @press = Press { ..held, is_drag: true }
+  if board.chosen != hold.began_with { return cancel() }
+  distance = max((event.x - hold.x).abs(), (event.y - hold.y).abs())
+  threshold = if event.touch or event.pen { touch_drag_threshold } else { mouse_drag_threshold }
+  if not hold.is_drag and distance < threshold { return }
+  @press = :held(Hold { ..hold, is_drag: true })
   spotted.hover(none)
-  board.show_draft(held.index, gesture.dragged(held.grip, held.from, here))
+  board.show_draft(hold.index, gesture.dragged(hold.grip, hold.from, here))
 }
 
 fn finish(event: PointerEvent) {
-  held = @press else return
-  if held.pointer != event.id { return }
-  was_click = not held.is_drag and held.is_on_curves
-  @press = none
+  hold = hold_of(event) else return
+  @press = :idle
   board.keep_draft()
-  @pressed_egg = if was_click { egg_at(held.from, event.height) } else { none }
+  if hold.is_drag or not hold.is_on_curves { return }
+  if egg_at(hold.from, event.height) is some(id) { @press = :released_on(id) }
+}
+
+fn open_pressed_egg() {
+  if @press is :released_on(id) {
+    spotted.open(id)
+    @press = :idle
+  }
 }
 
 // Puts things back as they were before the press.
 pub fn cancel() {
-  (@press, @pressed_egg) = (none, none)
+  @press = :idle
   board.drop_draft()
 }
 
 // Arrows move a box, and with Shift they resize it.
 fn press_key(index: Size, box: Timebox, event: KeyEvent) {
-  if @press is not none or event.alt or event.ctrl or event.meta { return }
+  if @press is :held(_) or event.alt or event.ctrl or event.meta { return }
   (days, loss) = match event.key {
     "ArrowLeft" => (-1, 0)
     "ArrowRight" => (1, 0)
@@ -125,7 +149,7 @@ fn press_key(index: Size, box: Timebox, event: KeyEvent) {
 
 pub view Brush() {
   // The curves aren't a control, since the keyboard opens an egg from the lists.
-  <div role="presentation" on.click={if @pressed_egg.take() is some(id) { spotted.open(id) }}>
+  <div role="presentation" on.click={open_pressed_egg()}>
     <div
       id="brush"
       class="brush"
@@ -137,7 +161,7 @@ pub view Brush() {
       on.pointerup={finish(event)}
       on.contextmenu={cancel()}
       on.pointerleave={spotted.hover(none)}
-      on.pointercancel={if @press?.pointer == event.id { cancel() }}
+      on.pointercancel={if hold_of(event) is not none { cancel() }}
     >
       for index, box in board.boxes key index { <Frame index={index} box={box}/> }
     </div>
@@ -157,12 +181,15 @@ view Frame(index: Size, box: Timebox) {
     style.width="{across(box.last_day - box.first_day)}%"
     style.bottom="{up(box.low)}%"
     style.height="{up(box.high - box.low)}%"
-    on.pointerdown={touch(index, :whole(box))}
+    on.pointerdown={take_grip(event, index, :whole(box))}
     on.keydown={press_key(index, box, event)}
   >
     <span class="tag"><b>"{index + 1}"</b> <span>{words.box(box)}</span></span>
     for handle in Handle.all {
-      <span class="handle {handle.name}" on.pointerdown={touch(index, :handle(box, handle))}></span>
+      <span
+        class="handle {handle.name}"
+        on.pointerdown={take_grip(event, index, :handle(box, handle))}
+      ></span>
     }
   </div>
 }

@@ -259,3 +259,16 @@ test "any change that's made during a drag ends it, and stands" {
     expect boxes(tab) == ["Box 1: Days 21–31, 6.0–12.0%"]
   }
 }
+
+test "a second finger on a box leaves no grip for the next press" {
+  tab = open_on_touch_screen(width: 1280, height: 800)
+  drag(tab, (20.0, 6.0), (30.0, 12.0))
+  (aside, inside) = (pixels(tab, 5.0, 20.0), pixels(tab, 25.0, 9.0))
+  tab.finger_down(css("#brush"), aside.0, aside.1)
+  tab.finger_down(css("#brush"), inside.0, inside.1, finger: 2)
+  tab.finger_move(css("#brush"), inside.0 + 50.0, inside.1, finger: 2)
+  tab.finger_up(finger: 2)
+  tab.finger_up()
+  drag(tab, (34.0, 14.0), (38.0, 22.0))
+  expect boxes(tab) == ["Box 1: Days 20–30, 6.0–12.0%", "Box 2: Days 34–38, 14.0–22.0%"]
+}

@@ -28,6 +28,3 @@ input {
 
 input.loss { width: 2.4rem }
 input::-webkit-inner-spin-button { appearance: none }
-
-.remove { display: grid; place-items: center; width: 24px; height: 24px; border-radius: 6px }
-.remove:hover { background: var(--rule) }

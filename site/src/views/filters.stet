@@ -4,6 +4,7 @@ import ../board
 import ../hatchery
 import ../rules/gesture { Edge }
 import ../rules/timebox { Timebox }
+import ./remove_button { RemoveButton }
 
 fn add_box() {
   board.set_box(board.boxes.size, gesture.next_box(hatchery.corridor, board.boxes))
@@ -41,7 +42,7 @@ view BoxFields(index: Size, box: Timebox) {
     "–"
     <LossField label="Most loss in {@name}" loss={box.high} on.set={set(:high, value)}/>
     "%"
-    <Remove label={@name} on.remove={board.remove_box(index)}/>
+    <RemoveButton label={@name} on.remove={board.remove_box(index)}/>
   </div>
 }
 
@@ -61,28 +62,5 @@ view LossField(label: Str, loss: Int, on.set: F64) {
 }
 
 view Pick(label: Str, on.remove) {
-  <div class="filter picked">{label}<Remove label={label} on.remove={on.remove()}/></div>
-}
-
-// Whether the latest run of clicks began on a Remove button.
-var has_just_removed = false
-
-// The rest of a double click lands on whatever took the button's place. Stet drops the click there,
-// but the press would still take the focus, or select a word.
-pub fn ignore_press_after_remove(event: PointerEvent) {
-  if event.click_count <= 1 { @has_just_removed = false }
-  if @has_just_removed { event.prevent_default() }
-}
-
-view Remove(label: Str, on.remove) {
-  // The next box takes over this very button, so it may hear the rest of a double click itself.
-  fn remove(event: PointerEvent) {
-    if event.click_count > 1 { return }
-    @has_just_removed = true
-    on.remove()
-  }
-
-  <button class="plain remove" aria-label="Remove {label}" on.click={remove(event)}>
-    <Icon name={icons.x}/>
-  </button>
+  <div class="filter picked">{label}<RemoveButton label={label} on.remove={on.remove()}/></div>
 }
