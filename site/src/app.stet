@@ -5,6 +5,7 @@ import widgets/toasts
 import widgets/tooltips
 import ./board
 import ./hatchery
+import ./listing { EggList }
 import ./loading
 import ./rules/words
 import ./spotted
@@ -12,7 +13,7 @@ import ./views/brush
 import ./views/curves { CurvesPanel }
 import ./views/egg_details { EggDetails }
 import ./views/findings { CorridorPanel }
-import ./views/lists { EggList, Lists }
+import ./views/lists { Lists }
 import ./views/load_dialog { LoadDialog }
 import ./views/marks { FigureKey }
 import ./views/outcomes { OutcomesPanel }

@@ -4,13 +4,12 @@ import ./address
 import ./board
 import ./hatchery
 import ./keeping { Loaded }
+import ./listing
 import ./rules/fault { Refusal }
 import ./rules/grid
 import ./rules/records
 import ./spotted
 import ./views/brush
-import ./views/selected_list
-import ./views/watch_list
 
 pub type Failure = unreadable | refused(Refusal)
 
@@ -79,6 +78,5 @@ fn change_season(take next: Loaded?) {
   spotted.close()
   board.forget_all()
   address.write_address()
-  selected_list.start_over()
-  watch_list.start_over()
+  listing.start_over()
 }

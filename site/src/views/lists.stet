@@ -2,10 +2,9 @@
 import widgets/tabs
 import ../board
 import ../hatchery
+import ../listing { EggList }
 import ./selected_list { SelectedList }
 import ./watch_list { WatchList }
-
-pub type EggList = off_course | selected
 
 pub view Lists(edit shown: EggList) {
   <section id="lists" class="panel" aria-label="Lists of eggs">

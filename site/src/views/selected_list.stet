@@ -2,9 +2,10 @@
 import browser
 import fields
 import icons { Icon }
-import extra/data_table { Query, column }
+import extra/data_table { column }
 import ../board
 import ../hatchery
+import ../listing
 import ../rules/egg { Egg }
 import ../rules/search
 import ../rules/download
@@ -37,12 +38,8 @@ fn row_for(egg: Egg) -> Row {
   }
 }
 
-// This is outside the view so that it lasts while the other list is showing.
-var query = Query { page_size: 10 }
-
-pub fn start_over() { @query = Query { page_size: @query.page_size } }
-
 pub view SelectedList() {
+  live query = listing.query_of(:selected)
   live searched = @query.search_words()
   live eggs =
     board.selected.filter(egg => not @searched.any(word => search.is_false_match(egg, word)))
@@ -58,7 +55,7 @@ pub view SelectedList() {
     column("lost", "Lost", searchable: false),
   ]
   live table =
-    data_table.table(@rows, row => "{row.id}", @columns, @query, on.query: @query = value)
+    data_table.table(@rows, row => "{row.id}", @columns, @query, on.query: listing.set_query(:selected, value))
 
   // The file has the rows that the search has left, in the table's order.
   fn save_file() {

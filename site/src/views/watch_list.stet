@@ -1,8 +1,9 @@
 // The incubating eggs that are heading outside the corridor. Boxes and picks don't narrow it, so
 // that looking into one question can't hide an egg that needs help.
 import fields
-import extra/data_table { Query, column }
+import extra/data_table { column }
 import ../hatchery
+import ../listing
 import ../rules/advice
 import ../rules/corridor { Band, Corridor }
 import ../rules/egg { Egg, final_day }
@@ -39,11 +40,6 @@ fn row_for(warning: Warning) -> Row {
   }
 }
 
-// This is outside the view so that it lasts while the other list is showing.
-var query = Query { page_size: 10 }
-
-pub fn start_over() { @query = Query { page_size: @query.page_size } }
-
 pub view WatchList() {
   live unjudged =
     hatchery.eggs.count(egg => egg.outcome == :incubating and not forecast.has_trend(egg))
@@ -64,6 +60,7 @@ pub view WatchList() {
 }
 
 view Warnings(corridor: Corridor) {
+  live query = listing.query_of(:off_course)
   live ending = corridor.on(final_day)
   live rows = hatchery.warnings.map(row_for).sorted_by(row => -@ending.distance_to(row.expected))
   live columns = [
@@ -77,8 +74,13 @@ view Warnings(corridor: Corridor) {
     column("expected", "By day {final_day}"),
     column("needs", "Needs"),
   ]
-  live table =
-    data_table.table(@rows, row => "{row.id}", @columns, @query, on.query: @query = value)
+  live table = data_table.table(
+    @rows,
+    row => "{row.id}",
+    @columns,
+    @query,
+    on.query: listing.set_query(:off_course, value),
+  )
 
   <data_table.Table
     table={@table}
