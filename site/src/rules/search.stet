@@ -1,13 +1,20 @@
-// The list's search finds a word anywhere in a row, but an outcome only counts from the start of
-// one of its own words. Otherwise "fertile" would find the infertile eggs.
+// What a search of the selected eggs finds. It finds an egg that has every one of its words:
+// - anywhere in the egg's number, its parents' names or its tray,
+// - or at the start of a word of its outcome, so that "fertile" doesn't find the infertile eggs.
+// Capitals and accents are ignored, and "1,080" finds egg 1080.
 import text_search
 import ./egg { Egg }
 
-// Whether the only place that the egg's row has this word is the middle of its outcome. `word` has
-// been folded. It can't be in both an outcome and the egg's number, so the number isn't looked at.
-pub fn is_false_match(egg: Egg, word: Str) -> Bool {
+// The text that a search for these folded words looks through. The list's table does the looking,
+// and finds a word anywhere in this text, and nowhere else.
+pub fn text_of(egg: Egg, words: [Text]) -> Text {
+  details = "{egg.id} {egg.pen.parents()} {egg.tray.label()}"
   outcome = egg.outcome.label.lower_ascii()
-  outcome.contains(word)
-    and not outcome.words().list().any(own => own.starts_with(word))
-    and not text_search.contains("{egg.pen.parents()} {egg.tray.label()}", word)
+
+  // The outcome is there only if each word that would be found in it has a right to find this egg.
+  has_outcome = words.filter(word => outcome.contains(word)).all(word => {
+    " {outcome}".contains(" {word}") or text_search.contains(details, word)
+  })
+
+  if has_outcome { "{details} {outcome}" } else { details }
 }

@@ -2,7 +2,7 @@
 import browser
 import fields
 import icons { Icon }
-import extra/data_table { column }
+import extra/data_table { Column, column }
 import ../board
 import ../hatchery
 import ../listing
@@ -21,11 +21,12 @@ data Row {
   tray: Text,
   age: Int,
   lost: Int,
+  searched: Text,
 }
 
 Row is fields.Fields
 
-fn row_for(egg: Egg) -> Row {
+fn row_for(egg: Egg, search_words: [Text]) -> Row {
   Row {
     id: egg.id,
     outcome: egg.outcome.label,
@@ -35,27 +36,35 @@ fn row_for(egg: Egg) -> Row {
     tray: egg.tray.label(),
     age: egg.age(),
     lost: egg.latest_loss(),
+    searched: search.text_of(egg, search_words),
   }
 }
 
 pub view SelectedList() {
   live query = listing.query_of(:selected)
-  live searched = @query.search_words()
-  live eggs =
-    board.selected.filter(egg => not @searched.any(word => search.is_false_match(egg, word)))
-  live rows = @eggs.map(row_for)
-  live columns = [
+  live search_words = @query.search_words()
+  live rows = board.selected.map(egg => row_for(egg, @search_words))
+  live shown = [
     column("id", "Egg", cell_class: "card-top"),
     column("outcome", "Outcome", cell_class: "card-top"),
     column("parents", "Parents"),
-    column("stored", "Days stored", cell_class: "wide-only", searchable: false),
-    column("week", "Week set", cell_class: "wide-only", searchable: false),
+    column("stored", "Days stored", cell_class: "wide-only"),
+    column("week", "Week set", cell_class: "wide-only"),
     column("tray", "Tray"),
-    column("age", "Last weighed", searchable: false),
-    column("lost", "Lost", searchable: false),
+    column("age", "Last weighed"),
+    column("lost", "Lost"),
   ]
-  live table =
-    data_table.table(@rows, row => "{row.id}", @columns, @query, on.query: listing.set_query(:selected, value))
+
+  // The table looks only through the text that search.stet gives it, whatever the columns show.
+  live columns = @shown.map(own => Column { ..own, searchable: false })
+    + [column("searched", "", sortable: false, hidden: true)]
+  live table = data_table.table(
+    @rows,
+    row => "{row.id}",
+    @columns,
+    @query,
+    on.query: listing.set_query(:selected, value),
+  )
 
   // The file has the rows that the search has left, in the table's order.
   fn save_file() {
