@@ -8,6 +8,8 @@ import ./egg { Egg }
 // The text that a search for these folded words looks through. The list's table does the looking,
 // and finds a word anywhere in this text, and nowhere else.
 pub fn text_of(egg: Egg, words: [Text]) -> Text {
+  // The list is redrawn all through a drag, and mostly has no search.
+  if words.is_empty() { return "" }
   details = "{egg.id} {egg.pen.parents()} {egg.tray.label()}"
   outcome = egg.outcome.label.lower_ascii()
 

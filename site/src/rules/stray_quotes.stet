@@ -7,8 +7,11 @@ pub data Runaway { row: Int, position: Size }
 // This looks at a cell with its spaces, since the line break, or some of the tabs, may be at an
 // end.
 fn is_runaway(cell: Str, file: Grid) -> Bool {
-  (cell.has('\n') or cell.has('\r'))
-    and count_of(file.separator, cell) >= file.headings.cells.size - 1
+  separators = file.headings.cells.size - 1
+
+  // Nearly every cell is too short to need a closer look.
+  if cell.size <= separators { return false }
+  (cell.has('\n') or cell.has('\r')) and count_of(file.separator, cell) >= separators
 }
 
 pub fn runaways_in(file: Grid) -> List<Runaway> {
