@@ -11,4 +11,6 @@ pub fn query_of(list: EggList) -> Query { @queries[Int(list)] }
 pub fn set_query(list: EggList, query: Query) { @queries[Int(list)] = query }
 
 // Each list keeps just the size of its pages.
-pub fn start_over() { @queries = @queries.map(query => Query { page_size: query.page_size }) }
+pub fn start_over() {
+  @queries = @queries.map(query => Query { page_size: query.page_size })
+}

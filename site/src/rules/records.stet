@@ -14,16 +14,12 @@ pub data Records { eggs: List<Egg>, ignored: List<Text> }
 
 pub fn read(text: Str) -> Records {
   file = grid_of(text)
-  columns = Columns.of(file)
-  eggs = eggs_under(file, columns, stray_quotes.runaways_in(file))
-  Records { eggs, ignored: columns.unknown_in(file) }
+  eggs = eggs_under(file, stray_quotes.runaways_in(file))
+  Records { eggs, ignored: Columns.of(file).unknown_in(file) }
 }
 
 // Reads a file that the page wrote. That has no runaways, however much a name may look like a row.
-pub fn read_back(text: Str) -> List<Egg> {
-  file = grid_of(text)
-  eggs_under(file, Columns.of(file), [])
-}
+pub fn read_back(text: Str) -> List<Egg> { eggs_under(grid_of(text), []) }
 
 fn grid_of(text: Str) -> Grid {
   file = Grid.read(text, Fact.all.map(fact => fact.heading)) catch error {
@@ -33,8 +29,8 @@ fn grid_of(text: Str) -> Grid {
   file else fail Refusal.of([Fault { row: 1, problem: "The file is empty." }])
 }
 
-fn eggs_under(file: Grid, columns: Columns, runaways: [Runaway]) -> List<Egg> {
-  spec given = file.rows.map(row => Entry.of(row, columns))
+fn eggs_under(file: Grid, runaways: [Runaway]) -> List<Egg> {
+  spec given = file.rows.map(row => Entry.of(row, Columns.of(file)))
 
   // Every row becomes exactly one egg, or none does.
   claim if succeeds {
@@ -43,7 +39,7 @@ fn eggs_under(file: Grid, columns: Columns, runaways: [Runaway]) -> List<Egg> {
 
   // A file is refused just when it breaks a rule.
   claim succeeds
-    == (checks.heading_faults(file.headings.number, columns).is_empty()
+    == (checks.heading_faults(file.headings.number, Columns.of(file)).is_empty()
       and 1 <= file.rows.size <= 5000
       and runaways.is_empty()
       and (every row in file.rows { row.cells.size <= file.headings.cells.size })
@@ -61,6 +57,7 @@ fn eggs_under(file: Grid, columns: Columns, runaways: [Runaway]) -> List<Egg> {
     }
   }
 
+  columns = Columns.of(file)
   entries = file.rows.map(row => Entry.of(row, columns))
   faults = checks.heading_faults(file.headings.number, columns)
     + checks.runaway_faults(runaways, columns)
