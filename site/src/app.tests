@@ -1,6 +1,6 @@
 import test_tabs { css, open_tab }
 import ./answers { all_eggs }
-import ./driving { pixels }
+import ./driving { choose_file, pixels, selected_count }
 
 with test_tabs
 
@@ -64,4 +64,37 @@ test "the keyboard can reach everything that has a tip" {
     expect tab.count(css("[data-tip]")) > 0
     expect tab.count(css("[data-tip]:not(button, [tabindex='0'])")) == 0
   }
+}
+
+test "README.md's walk through the page gives the figures that it says" {
+  tab = open_tab("/")
+  expect selected_count(tab) == "1,080 of 1,080 eggs selected"
+
+  tab.click("Load my records")
+  tab.click("Download an example")
+  example = tab.downloads()[0]
+  expect example.name == "example-records.csv"
+  choose_file(tab, example.text(), name: example.name)
+  expect selected_count(tab) == "155 of 155 eggs selected"
+  expect tab.texts(css("#hatch-rate b, #corridor-summary b")) == ["77%", "10.51%", "16.65%"]
+
+  tab.click("Add a box")
+  for (field, number) in [
+    ("First day of", 20), ("Last day of", 22), ("Least loss in", 9), ("Most loss in", 14),
+  ] {
+    tab.type("{field} box 1", "{number}")
+    tab.press("enter")
+  }
+
+  expect selected_count(tab) == "10 of 155 eggs selected"
+  expect tab.texts(css("#hatch-rate :is(b, b + small)")) == ["11%", "1 of 9 fertile"]
+  expect tab.texts(css("[data-pen='3'] :is(.parents, .count)")) == ["3 Cleo & Kito", "7"]
+
+  tab.click("5 eggs heading off course")
+  expect tab.texts(css("#lists td"))[..5] == ["974", "A4", "Cleo & Kito", "14", "7.24%"]
+  tab.click("Open egg 974")
+  expect tab.texts(css("dialog .story")) == [
+    "It’s above the corridor now. At this past week’s pace it will have lost 20.35% by day 40. "
+      + "Damper air would slow its loss.",
+  ]
 }
